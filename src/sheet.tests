@@ -1,0 +1,38 @@
+fn mistakes_in(bytes: [u8]) -> List<Text> {
+  _ = parse(bytes, ["a", "b"], ["sum"]) catch e { return e.list.map(m => "{m.line}: {m.message}") }
+  []
+}
+
+test "a spreadsheet's export is read, whatever the order and case of its columns" {
+  text = "\u{feff}Note, B ,A,\r\n,,,\r\n\" two\nlines\", 2\u{a0},1,\r\n\r\n,4,3,"
+  expect parse(text, ["a", "b"], []) == Sheet {
+    detail_columns: ["Note"],
+    rows: [
+      Row { line: 3, cells: ["1", "2"], details: [" two\nlines"] },
+      Row { line: 6, cells: ["3", "4"], details: [""] },
+    ],
+  }
+}
+
+test "each mistake in the header is named" {
+  expect mistakes_in("a,A,Sum\n") == [
+    `1: two columns are called "a"`,
+    `1: rename the column "sum", since the output has its own`,
+    `1: there's no column called "b"`,
+  ]
+  expect mistakes_in(each("", "\n,,\n")) == ["1: the file has no header row"]
+}
+
+test "no cell is lost or made up" {
+  expect mistakes_in("a,b,\n1\n1,2,3\n1,2,,4\n") == [
+    "2: the row has 1 cell, but the header has 3",
+    `3: "3" is in a column that has no name`,
+    "4: the row has 4 cells, but the header has 3",
+  ]
+}
+
+test "a file that isn't CSV in UTF-8 is refused at the line where it goes wrong" {
+  expect mistakes_in("a,b\n1,\"2\n") == ["2: a quote isn't closed"]
+  expect mistakes_in(concat(["a,b\nCaf", [0xe9], ",2\n"]))
+    == [`2: the text isn't UTF-8; save the file as "CSV UTF-8"`]
+}
