@@ -14,6 +14,7 @@ pub data Event {
   advertised: Span,
   setup: Minutes,
   cleanup: Minutes,
+  details: List<Text> = [],  // its other cells, which are only carried across
 }
 
 // Only `reserve` can make one, and nothing can change it.

@@ -5,7 +5,8 @@ pub type RoomId = Size
 
 pub data Room {
   name: Text,
-  blocks: Set<RoomId>,  // the rooms that can't be booked while this one is in use
+  blocks: Set<RoomId>,       // the rooms that can't be booked while this one is in use
+  details: List<Text> = [],  // its other cells, which are only carried across
 }
 
 // `blocker` blocks `blocked`, and `blocked` doesn't block it back.

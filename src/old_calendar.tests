@@ -1,0 +1,84 @@
+const halls = "room,blocks\nHall,East; west ;;EAST\nEast,hall\nWest,\n"
+const header = "id,title,room,start,end,setup,cleanup\n"
+
+fn mistakes_in(room_file: Str, event_rows: Str = "") -> List<Text> {
+  _ = read_events(header + event_rows, read_rooms(room_file)) catch e {
+    return e.list.map(m => "{m.line}: {m.message}")
+  }
+
+  []
+}
+
+test "a room is found however its name is capitalized or spaced" {
+  expect read_rooms(halls).rooms == [
+    Room { name: "Hall", blocks: Set.of([1, 2]) },
+    Room { name: "East", blocks: Set.of([0]) },
+    Room { name: "West", blocks: Set() },
+  ]
+}
+
+test "each mistake in the room table is named, in order" {
+  expect mistakes_in("room,blocks\nHall,Eest\nhall,\n,Hall\nA;B,\n") == [
+    `2: it blocks "Eest", which has no row of its own`,
+    `3: "hall" is already on line 2`,
+    "4: the room has no name",
+    `5: "A;B" has a semicolon, which is for separating names`,
+  ]
+}
+
+test "an event's cells go to the right fields, and a blank time for cleanup is none" {
+  row = "7,Talk,WEST,1970-01-01 01:00,1970-01-01 02:00,15,\n"
+  expect read_events(header + row, read_rooms(halls)).bookings.map(booking => booking.event) == [
+    Event {
+      id: "7",
+      title: "Talk",
+      room: 2,
+      advertised: Span { start: 3600, end: 7200 },
+      setup: 15,
+      cleanup: 0,
+    },
+  ]
+}
+
+test "each event with a mistake is named, in order" {
+  rows = """
+    1,,Attic,2027-03-04 10:00,2027-03-04 11:00,,
+    1,,Hall,2027-03-04 10:00,2027-03-04 11:00,,
+    ,,Hall,2027-03-04 10:00,2027-03-04 11:00,,
+    2,,Hall,10:00,2027-03-04 11:00,,
+    3,,Hall,2027-03-04 10:00,2027-02-30 11:00,,
+    4,,Hall,2027-03-04 10:00,2027-03-04 10:00,,
+    5,,Hall,2027-03-04 10:00,2027-03-04 11:00,-5,
+    6,,Hall,2027-03-04 10:00,2027-03-04 11:00,,0:30
+    7,,Hall,2027-03-04 10:00,2027-03-04 11:00,9223372036854775807,
+    8,,Hall,2027-03-04 10:00,2027-03-04 11:00,,9223372036854775808
+    """
+  expect mistakes_in(halls, rows) == [
+    `2: the room "Attic" isn't in the room table`,
+    `3: the id "1" is already on line 2`,
+    "4: the event has no id",
+    `5: start "10:00" isn't a date and time such as 2027-03-04 14:30`,
+    `6: end "2027-02-30 11:00" isn't a date and time such as 2027-03-04 14:30`,
+    "7: the event has to end after it starts",
+    `8: setup "-5" isn't a number of minutes such as 15`,
+    `9: cleanup "0:30" isn't a number of minutes such as 15`,
+    "10: setup or cleanup reaches outside the years 0000 to 9999",
+    `11: cleanup "9223372036854775808" isn't a number of minutes such as 15`,
+  ]
+}
+
+// Replaces one byte, or cuts the text off there.
+fn damaged(text: Str, position: u16, new_byte: u8?) -> List<u8> {
+  var bytes = copy text.bytes
+  at = Int(position) % bytes.size
+  if new_byte is some(byte) { bytes[at] = byte } else { bytes.truncate(at) }
+  bytes
+}
+
+test "a damaged file is read or refused, and never panics" (position: u16, new_byte: u8?) {
+  events = header + "7,\"A, b\",West,2027-03-04 10:00,2027-03-04T11:00:30,15,5\n"
+  _ = read_rooms(damaged(halls, position, new_byte)) catch e { expect not e.list.is_empty() }
+  _ = read_events(damaged(events, position, new_byte), read_rooms(halls)) catch e {
+    expect not e.list.is_empty()
+  }
+}
