@@ -1,9 +1,12 @@
-// The command: it reads the old calendar's files, and reports on their conversion.
+// The command: it reads the old calendar's files, saves their conversion, and reports on it.
 import cli
+import file_trees
 import io
 import printf
-import ./conversion
-import ./old_calendar
+import system
+import ./conversion { Conversion }
+import ./new_system
+import ./old_calendar { RoomTable, Schedule }
 import ./report
 import ./sheet { Mistakes }
 
@@ -13,9 +16,12 @@ const program = "room-conflicts"
 data Options {
   rooms: cli.File,   // CSV with the columns room and blocks
   events: cli.File,  // CSV with the columns id, title, room, start, end, setup and cleanup
+  out: cli.File?,    // a new folder for the rooms and bookings; without it, only report
 }
 
-Options is cli.Cli { rooms as "ROOMS", events as "EVENTS" }
+Options is cli.Cli {
+  rooms as "ROOMS", events as "EVENTS", out as "-o --out FOLDER"
+}
 
 table Outcome   | exit_code: u8 {
   clean         | 0
@@ -40,10 +46,43 @@ fn load<T: Owned>(file: cli.File, parse: fn([u8]) -> T fails Mistakes) -> T {
   }
 }
 
+// The folder appears whole or not at all, so rooms from one run never meet bookings from another.
+fn save(folder: Path, room_table: RoomTable, schedule: Schedule, converted: Conversion) {
+  rooms = room_table.rooms
+  plan = converted.plan
+  options = system.TreeOptions {
+    max_total_bytes: Size.largest(),
+    mode: 0o666,
+    allow_empty_target: true,
+  }
+
+  file_trees.save_tree_with(folder, options, tree => {
+    tree.add_file("resources.csv", fill: add => add(new_system.resources_file(rooms, plan)))
+    tree.add_file("rooms.csv", fill: add => add(new_system.rooms_file(room_table, plan)))
+    tree.add_file("bookings.csv", fill: add => add(new_system.bookings_file(schedule, rooms, plan)))
+    tree.add_file("report.txt", fill: add => report.write(rooms, schedule.bookings, converted, add))
+  })
+}
+
 fn run(options: Options) -> Outcome {
   room_table = load(options.rooms, bytes => old_calendar.read_rooms(bytes))
   schedule = load(options.events, bytes => old_calendar.read_events(bytes, room_table))
   converted = conversion.convert(room_table.rooms, schedule.bookings)
+  if options.out is some(folder) {
+    save(folder.path(), room_table, schedule, converted) catch e {
+      reason = if e.code == "exists" {
+        "it's already there; name a new or empty folder"
+      } else {
+        "{e}"
+      }
+
+      fail Stop {
+        outcome: :output_failed,
+        lines: ["{program}: can't write {folder.text()}: {reason}"],
+      }
+    }
+  }
+
   io.with_stdout(add => report.write(room_table.rooms, schedule.bookings, converted, add)) catch e {
     fail Stop {
       outcome: :output_failed,

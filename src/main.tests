@@ -1,9 +1,14 @@
 // These tests run the real main on a simulated machine.
-import server/scenarios { CommandResult, run_command, write_file }
+import server/scenarios {
+  CommandResult, check_all_or_nothing, check_concurrent, read_file, run_command, write_file,
+}
 
 const example_rooms: [u8] = embed "../example/rooms.csv"
 const example_events: [u8] = embed "../example/events.csv"
-const example_report: Str = embed "../example/report.txt"
+const example_report: Str = embed "../example/converted/report.txt"
+const converted_resources: Str = embed "../example/converted/resources.csv"
+const converted_rooms: Str = embed "../example/converted/rooms.csv"
+const converted_bookings: Str = embed "../example/converted/bookings.csv"
 const event_header = "id,title,room,start,end,setup,cleanup\n"
 
 fn with_example(scene: fn()) {
@@ -60,5 +65,68 @@ test "bad input is refused, with its file and line" with scenarios {
     expect run_command("rooms events")
       == CommandResult { exit_code: 2, stderr: "rooms:1: there's no column called \"blocks\"\n" }
     expect run_command("rooms").exit_code == 2
+  })
+}
+
+test "the example's files" with scenarios {
+  with_example(() => {
+    expect run_command("rooms events --out new")
+      == CommandResult { exit_code: 1, stdout: example_report }
+    expect read_file("new/resources.csv") == converted_resources
+    expect read_file("new/rooms.csv") == converted_rooms
+    expect read_file("new/bookings.csv") == converted_bookings
+    expect read_file("new/report.txt") == example_report
+  })
+}
+
+test "no file is replaced" with scenarios {
+  with_example(() => {
+    write_file("kept/rooms.csv", "edited by hand")
+    target = each("kept", "kept/rooms.csv", "rooms")
+    expect run_command("rooms events --out {target}") == CommandResult {
+      exit_code: 3,
+      stderr: "room-conflicts: can't write {target}: it's already there; name a new or empty folder\n",
+    }
+
+    expect read_file("kept/rooms.csv") == "edited by hand"
+    expect read_file("rooms") == example_rooms.utf8()
+  })
+}
+
+test "one bad event stops all of the output" with scenarios {
+  with_example(() => {
+    write_file("events", concat([example_events, "E8,,Attic,,,,,\n"]))
+    expect run_command("rooms events --out new").exit_code == 2
+    expect read_file("new/rooms.csv") is none and read_file("new/bookings.csv") is none
+  })
+}
+
+test "a detail can't take the name of a column that the output has" with scenarios {
+  with_example(() => {
+    (header, _) = converted_bookings.cut('\n')
+    for column in header.split(',') {
+      write_file("events", "{column},{event_header}")
+      expect run_command("rooms events").exit_code == if column == "contact" { 1 } else { 2 }
+    }
+
+    write_file("rooms", "room,blocks,resources\n")
+    write_file("events", event_header)
+    expect run_command("rooms events").exit_code == 2
+  })
+}
+
+test "whatever fails, the folder is whole or missing" with scenarios {
+  with_example(() => {
+    // These checks take any exit code but 0 for a failure, so there's nothing here to review.
+    write_file("rooms", "room,blocks\nHall,\n")
+    write_file("events", event_header + "1,Talk,Hall,2027-03-04 10:00,2027-03-04 11:00,5,5\n")
+    check_all_or_nothing("rooms events --out new")
+  })
+}
+
+test "two runs at once never mix their files" with scenarios {
+  with_example(() => {
+    write_file("other", event_header)
+    check_concurrent("rooms events --out new", "rooms other --out new", busy: ["busy"])
   })
 }
