@@ -14,3 +14,18 @@
 5. Bookings that clash once setup and cleanup are included are both reported, and no others are said to clash.
 6. No event is moved or dropped: each becomes one booking, or else nothing is written.
 7. The output appears whole or not at all, and never replaces a file.
+
+## Other rules
+- One booking may start at the very moment that another's reserved time ends.
+- A room always clashes with itself, so listing it among the rooms that it blocks changes nothing.
+- Blocking isn't passed along: the two halves of a hall don't block each other through the hall.
+- Resources are kept few, but aren't always the fewest possible. Their numbers can change when the table does, so import the files of one run together.
+- Room names and headings match whatever their case and the spaces around them. The output spells a room as its own row does. Ids are case-sensitive.
+- A room's name can't have a semicolon, and a blocked room needs a row of its own.
+- An event has to end after it starts, and its reserved time has to be within the years 0000 to 9999.
+- A time may have seconds, or a T in place of the space, but no offset or fraction. It's written with a space, and with seconds only if they aren't zero.
+- Blank rows and blank unnamed columns are skipped. A row with more or fewer cells than the header, or a cell under no heading, is a mistake.
+- No two columns may have the same name, and a copied column can't have the name of one that the output adds.
+- Mistakes are listed for one file at a time, rooms first, and those in a file's shape come before those in its values. Fixing some may show more.
+- The report lists each clashing pair once, in order of the earlier reserved start, and shows control characters as U+FFFD.
+- The folder's parent has to exist. A run that's killed may leave a hidden `.partial-tree-of-NAME` there, which the next run removes.
