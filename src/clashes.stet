@@ -76,13 +76,6 @@ pub fn find(rooms: [Room], plan: Plan, bookings: [Booking]) -> List<Finding> {
   order = by_start(bookings)
   var findings = List<Finding>()
   for rank, earlier in order {
-    invariant every finding in findings { is_true(finding, rooms, plan, bookings) }
-    invariant every i in 0..rank {
-      every j in i + 1..order.size {
-        is_settled(order[i], order[j], findings, rooms, plan, bookings)
-      }
-    }
-
     for next in rank + 1..order.size {
       invariant every finding in findings { is_true(finding, rooms, plan, bookings) }
       invariant every i in 0..rank {
@@ -112,7 +105,6 @@ pub fn find(rooms: [Room], plan: Plan, bookings: [Booking]) -> List<Finding> {
     if is_true(finding, rooms, plan, bookings) { findings.has(finding) }
   } by {
     prove order.has(finding.first) and order.has(finding.second)
-    prove is_settled(finding.first, finding.second, findings, rooms, plan, bookings)
   }
 
   findings

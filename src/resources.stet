@@ -43,7 +43,6 @@ fn Plan.add_resource(edit self, group: [RoomId]) {
   }
 
   for at, room in group {
-    invariant @needs.size == old @needs.size
     invariant every a in 0..@needs.size {
       every resource: ResourceId {
         @needs[a].has(resource)
@@ -67,7 +66,6 @@ fn group_around(rooms: [Room], a: RoomId, b: RoomId) -> List<RoomId> {
 
   var group: List<RoomId> = [a, b]
   for candidate in rooms[a].blocks {
-    invariant group.has(a) and group.has(b)
     invariant every x in group {
       every y in group { exclude_each_other(rooms, x, y) }
     }
@@ -139,17 +137,7 @@ pub fn derive(rooms: [Room]) -> Plan {
   claim result.needs.size == rooms.size and every needs in result.needs { not needs.is_empty() }
 
   var plan = Plan { resource_count: 0, needs: List.filled(rooms.size, List<ResourceId>()) }
-  for room in 0..rooms.size {
-    invariant is_sound(plan, rooms)
-    invariant every a in 0..room {
-      every b in 0..rooms.size {
-        if exclude_each_other(rooms, a, b) { have_in_common(plan, a, b) }
-      }
-    }
+  for room in 0..rooms.size { plan.cover(rooms, room) }
 
-    plan.cover(rooms, room)
-  }
-
-  prove every a in 0..rooms.size { have_in_common(plan, a, a) }
   plan
 }

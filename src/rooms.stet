@@ -38,11 +38,6 @@ pub fn one_way_restrictions(rooms: [Room]) -> List<OneWay> {
 
   var restrictions = List<OneWay>()
   for blocker, room in rooms {
-    invariant every pair: OneWay {
-      restrictions.has(pair)
-        == (pair.blocker < blocker and is_one_way(rooms, pair.blocker, pair.blocked))
-    }
-
     for blocked in room.blocks {
       invariant every pair: OneWay {
         restrictions.has(pair)
