@@ -27,5 +27,6 @@
 - Blank rows and blank unnamed columns are skipped. A row with more or fewer cells than the header, or a cell under no heading, is a mistake.
 - No two columns may have the same name, and a copied column can't have the name of one that the output adds.
 - Mistakes are listed for one file at a time, rooms first, and those in a file's shape come before those in its values. Fixing some may show more.
-- The report lists each clashing pair once, in order of the earlier reserved start, and shows control characters as U+FFFD.
+- The report lists each pair of bookings once. Each list is in order of a pair's earlier booking, and then of its later one. Bookings are ordered by reserved start, and by row if those tie.
+- It lists each one-way restriction once, in the order that the table has them, and shows control characters as U+FFFD.
 - The folder's parent has to exist. A run that's killed may leave a hidden `.partial-tree-of-NAME` there, which the next run removes.

@@ -14,9 +14,11 @@ data Entry { room: RoomNumber, start: Start, length: Length, setup: Margin, clea
 type Entries = List<Entry> where it.size <= 12
 type Grid = [[Bool; room_count]; room_count]
 
-fn clock(quarter: Int) -> Text {
-  "2027-03-04 {(quarter / 4).zero_pad(2)}:{(quarter % 4 * 15).zero_pad(2)}"
+fn time_of_day(quarter: Int) -> Text {
+  "{(quarter / 4).zero_pad(2)}:{(quarter % 4 * 15).zero_pad(2)}"
 }
+
+fn clock(quarter: Int) -> Text { "2027-03-04 {time_of_day(quarter)}" }
 
 fn Entry.is_advertised_at(self, quarter: Int) -> Bool { @start <= quarter < @start + @length }
 
@@ -50,41 +52,57 @@ fn event_file(entries: Entries) -> Text {
   text
 }
 
-// The lines that each of the report's four lists should have, as far as they name rooms or ids.
-fn expected_lists(blocks: Grid, entries: Entries) -> List<List<Text>> {
-  var lists = List.filled(4, List<Text>())
+fn during(start: Int, end: Int) -> Text { "{clock(start)} to {time_of_day(end)}" }
+
+fn description(id: Int, entry: Entry) -> Text {
+  "    {id} \"a, \"b\"\" in room {entry.room}, {during(entry.start, entry.start + entry.length)}"
+    + ", setup {entry.setup * 15} min, cleanup {entry.cleanup * 15} min\n"
+}
+
+fn section(heading: Str, items: [Text]) -> Text { "\n{heading}: {items.size}\n{items.join("")}" }
+
+fn one_way_items(blocks: Grid) -> List<Text> {
+  var items = List<Text>()
   for a in 0..room_count {
     for b in 0..room_count {
-      if blocks[a][b] and not blocks[b][a] { lists[0].push("room {a} blocks room {b}") }
-    }
-  }
-
-  quarters = List.filled_by(24, quarter => quarter)
-  for i, x in entries {
-    for j, y in entries {
-      if i >= j or not quarters.any(at => x.is_in_room_at(at) and y.is_in_room_at(at)) { continue }
-      if x.room == y.room or (blocks[x.room][y.room] and blocks[y.room][x.room]) {
-        was_seen = quarters.any(at => x.is_advertised_at(at) and y.is_advertised_at(at))
-        lists[if was_seen { 2 } else { 1 }].push("{i} and {j}")
-      } else if blocks[x.room][y.room] or blocks[y.room][x.room] {
-        lists[3].push("{i} and {j}")
+      if blocks[a][b] and not blocks[b][a] {
+        items.push("  room {a} blocks room {b}, but not the other way around\n")
       }
     }
   }
 
-  lists.map(list => list.sorted())
+  items
 }
 
-fn reported_lists(report: Str) -> List<List<Text>> {
-  var lists = List<List<Text>>()
-  for section in report.split_text("\n\n").list()[1..] {
-    lines = section.lines()
-    items = lines[1..].filter(line => not line.starts_with("    "))
-    expect lines[0].ends_with(": {items.size}")
-    lists.push(items.map(line => copy line.trim().cut(',').0.cut_text(" overlap").0).sorted())
+// The report's four lists, word for word and in order.
+fn expected_lists(blocks: Grid, entries: Entries) -> Text {
+  quarters = List.filled_by(24, quarter => quarter)
+  arrivals = List
+    .filled_by(entries.size, id => id)
+    .sorted_by(id => (entries[id].start - entries[id].setup, id))
+  var exposed = List<Text>(), seen = List<Text>(), across = List<Text>()
+  for rank, earlier in arrivals {
+    for later in arrivals[rank + 1..] {
+      (i, j) = (min(earlier, later), max(earlier, later))
+      (x, y) = (entries[i], entries[j])
+      together = quarters.filter(at => x.is_in_room_at(at) and y.is_in_room_at(at))
+      if together.is_empty() { continue }
+      item = "  {i} and {j} overlap {during(together[0], together[0] + together.size)}\n"
+        + description(i, x)
+        + description(j, y)
+      if x.room == y.room or (blocks[x.room][y.room] and blocks[y.room][x.room]) {
+        was_seen = quarters.any(at => x.is_advertised_at(at) and y.is_advertised_at(at))
+        if was_seen { seen.push(item) } else { exposed.push(item) }
+      } else if blocks[x.room][y.room] or blocks[y.room][x.room] {
+        across.push(item)
+      }
+    }
   }
 
-  lists
+  section("One-way restrictions, which the new system won't enforce", one_way_items(blocks))
+    + section("Clashes newly exposed by setup and cleanup", exposed)
+    + section("Clashes that were already in the advertised times", seen)
+    + section("Overlaps across a one-way restriction, which the new system won't notice", across)
 }
 
 fn saved_rows(name: Str) -> List<List<Text>> {
@@ -101,12 +119,14 @@ test "the output matches the model" (blocks: Grid, entries: Entries) with scenar
     files: [("rooms", rooms_in.bytes), ("events", events_in.bytes)],
     () => {
       run = run_command("rooms events --out new")
-      lists = expected_lists(blocks, entries)
-      expect reported_lists(run.stdout) == lists
-      expect run.exit_code == if lists.all(list => list.is_empty()) { 0 } else { 1 }
-
       rooms = saved_rows("rooms.csv")
       resources = saved_rows("resources.csv")
+      lists = expected_lists(blocks, entries)
+      expect run.stdout
+        == "Rooms: {room_count}\nResources: {resources.size}\nBookings: {entries.size}\n{lists}"
+      expect read_file("new/report.txt") == run.stdout
+      expect run.exit_code == if lists.count(": 0\n") == 4 { 0 } else { 1 }
+
       expect rooms.size == room_count
       for a, row in rooms {
         expect row[0] == "room {a}"
