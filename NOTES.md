@@ -25,6 +25,7 @@
 - An event has to end after it starts, and its reserved time has to be within the years 0000 to 9999.
 - A time may have seconds, or a T in place of the space, but no offset or fraction. It's written with a space, and with seconds only if they aren't zero.
 - Blank rows and blank unnamed columns are skipped. A row with more or fewer cells than the header, or a cell under no heading, is a mistake.
+- Copied columns come last, in the order that the file has them, exactly as they were written. Other cells, including ids and titles, lose the spaces at either end.
 - No two columns may have the same name, and a copied column can't have the name of one that the output adds.
 - Mistakes are listed for one file at a time, rooms first, and those in a file's shape come before those in its values. Fixing some may show more.
 - The report lists each pair of bookings once. Each list is in order of a pair's earlier booking, and then of its later one. Bookings are ordered by reserved start, and by row if those tie.

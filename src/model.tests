@@ -1,62 +1,41 @@
 // Compares the command's files and report with a slow model that's written from the spec's words.
 import csv
+import random
 import server/scenarios { read_file, run_command }
+import ./drawn_calendar {
+  Calendar, Days, Entry, Grid, copied_cells, copied_headings, event_id, room_count, room_name,
+  time_of_day,
+}
 import ./main
 
-const room_count = 5
+fn is_advertised_at(entry: Entry, time: Int) -> Bool { entry.start() <= time < entry.end() }
 
-// Times are counted in quarters of an hour, so that bookings often touch or overlap.
-type RoomNumber = Int where 0 <= it < room_count
-type Start = Int where 4 <= it <= 16
-type Length = Int where 1 <= it <= 4
-type Margin = Int where 0 <= it <= 3
-data Entry { room: RoomNumber, start: Start, length: Length, setup: Margin, cleanup: Margin }
-type Entries = List<Entry> where it.size <= 12
-type Grid = [[Bool; room_count]; room_count]
+fn is_in_room_at(entry: Entry, time: Int) -> Bool { entry.arrival() <= time < entry.departure() }
 
-fn time_of_day(quarter: Int) -> Text {
-  "{(quarter / 4).zero_pad(2)}:{(quarter % 4 * 15).zero_pad(2)}"
+// Every moment at which either event begins or ends anything, in order.
+fn moments(x: Entry, y: Entry) -> List<Int> {
+  [
+    x.arrival(),
+    x.start(),
+    x.end(),
+    x.departure(),
+    y.arrival(),
+    y.start(),
+    y.end(),
+    y.departure(),
+  ].sorted()
 }
 
-fn clock(quarter: Int) -> Text { "2027-03-04 {time_of_day(quarter)}" }
-
-fn Entry.is_advertised_at(self, quarter: Int) -> Bool { @start <= quarter < @start + @length }
-
-fn Entry.is_in_room_at(self, quarter: Int) -> Bool {
-  @start - @setup <= quarter < @start + @length + @cleanup
+fn during(days: Days, start: Int, end: Int) -> Text {
+  is_one_day = days.date(start) == days.date(end)
+  "{days.clock(start)} to {if is_one_day { time_of_day(end) } else { days.clock(end) }}"
 }
 
-fn room_file(blocks: Grid) -> Text {
-  var text = "room,blocks\n"
-  for a in 0..room_count {
-    text.add("room {a},")
-    for b in 0..room_count {
-      if blocks[a][b] { text.add("Room {b};") }
-    }
-
-    text.add("\n")
-  }
-
-  text
-}
-
-fn event_file(entries: Entries) -> Text {
-  var text = "id,title,room,start,end,setup,cleanup\n"
-  for id, entry in entries {
-    text.add(
-      "{id},\"a, \"\"b\"\"\",ROOM {entry.room},{clock(entry.start)},{clock(entry.start + entry.length)}"
-    )
-    text.add(",{entry.setup * 15},{entry.cleanup * 15}\n")
-  }
-
-  text
-}
-
-fn during(start: Int, end: Int) -> Text { "{clock(start)} to {time_of_day(end)}" }
-
-fn description(id: Int, entry: Entry) -> Text {
-  "    {id} \"a, \"b\"\" in room {entry.room}, {during(entry.start, entry.start + entry.length)}"
-    + ", setup {entry.setup * 15} min, cleanup {entry.cleanup * 15} min\n"
+fn description(calendar: Calendar, row: Int) -> Text {
+  entry = calendar.entries[row]
+  "    {event_id(row)} \"{entry.title.shown}\" in {room_name(entry.room)}"
+    + ", {during(calendar.days, entry.start(), entry.end())}"
+    + ", setup {entry.setup.minutes} min, cleanup {entry.cleanup.minutes} min\n"
 }
 
 fn section(heading: Str, items: [Text]) -> Text { "\n{heading}: {items.size}\n{items.join("")}" }
@@ -66,7 +45,7 @@ fn one_way_items(blocks: Grid) -> List<Text> {
   for a in 0..room_count {
     for b in 0..room_count {
       if blocks[a][b] and not blocks[b][a] {
-        items.push("  room {a} blocks room {b}, but not the other way around\n")
+        items.push("  {room_name(a)} blocks {room_name(b)}, but not the other way around\n")
       }
     }
   }
@@ -75,23 +54,25 @@ fn one_way_items(blocks: Grid) -> List<Text> {
 }
 
 // The report's four lists, word for word and in order.
-fn expected_lists(blocks: Grid, entries: Entries) -> Text {
-  quarters = List.filled_by(24, quarter => quarter)
-  arrivals = List
-    .filled_by(entries.size, id => id)
-    .sorted_by(id => (entries[id].start - entries[id].setup, id))
+fn expected_lists(calendar: Calendar) -> Text {
+  Calendar { days, blocks, entries, .. } = calendar
+  arrivals =
+    List.filled_by(entries.size, row => row).sorted_by(row => (entries[row].arrival(), row))
   var exposed = List<Text>(), seen = List<Text>(), across = List<Text>()
   for rank, earlier in arrivals {
     for later in arrivals[rank + 1..] {
       (i, j) = (min(earlier, later), max(earlier, later))
       (x, y) = (entries[i], entries[j])
-      together = quarters.filter(at => x.is_in_room_at(at) and y.is_in_room_at(at))
-      if together.is_empty() { continue }
-      item = "  {i} and {j} overlap {during(together[0], together[0] + together.size)}\n"
-        + description(i, x)
-        + description(j, y)
+      times = moments(x, y)
+      met = times.first_where(at => is_in_room_at(x, at) and is_in_room_at(y, at)) else continue
+      parted = times.first_where(
+        at => at > met and not (is_in_room_at(x, at) and is_in_room_at(y, at))
+      ) else panic("everyone leaves")
+      item = "  {event_id(i)} and {event_id(j)} overlap {during(days, met, parted)}\n"
+        + description(calendar, i)
+        + description(calendar, j)
       if x.room == y.room or (blocks[x.room][y.room] and blocks[y.room][x.room]) {
-        was_seen = quarters.any(at => x.is_advertised_at(at) and y.is_advertised_at(at))
+        was_seen = times.any(at => is_advertised_at(x, at) and is_advertised_at(y, at))
         if was_seen { seen.push(item) } else { exposed.push(item) }
       } else if blocks[x.room][y.room] or blocks[y.room][x.room] {
         across.push(item)
@@ -105,54 +86,82 @@ fn expected_lists(blocks: Grid, entries: Entries) -> Text {
     + section("Overlaps across a one-way restriction, which the new system won't notice", across)
 }
 
-fn saved_rows(name: Str) -> List<List<Text>> {
+// Checks a saved file's header, and returns its other rows.
+fn saved_rows(name: Str, own_headings: [Text], copied: [Text] = []) -> List<List<Text>> {
   rows = csv.rows(read_file("new/{name}") else panic("it was saved"), ',')
+  expect rows[0] == own_headings + copied
   copy rows[1..]
 }
 
-test "the output matches the model" (blocks: Grid, entries: Entries) with scenarios {
-  rooms_in = room_file(blocks)
-  events_in = event_file(entries)
+fn expect_rooms(calendar: Calendar, rooms: [List<Text>], resources: [List<Text>]) {
+  expect rooms.size == room_count
+  expect Set.of(resources.map(resource => resource[0])).size == resources.size
+  for a, row in rooms {
+    listed = resources.filter(resource => resource[1].split(';').has(room_name(a)))
+    cells: List<Text> = [room_name(a), listed.map(resource => resource[0]).join(";")]
+    expect row == cells + copied_cells(calendar.copied_room_columns, a)
+    for b, other in rooms {
+      is_shared = row[1].split(';').any(name => name != "" and other[1].split(';').has(name))
+      expect is_shared == (a == b or (calendar.blocks[a][b] and calendar.blocks[b][a]))
+    }
+  }
+
+  for resource in resources {
+    users = rooms.filter(row => row[1].split(';').has(resource[0]))
+    expect not users.is_empty()
+    expect resource[1..] == [users.map(row => row[0]).join(";")]
+  }
+}
+
+fn expect_bookings(calendar: Calendar, rooms: [List<Text>]) {
+  bookings = saved_rows(
+    "bookings.csv",
+    ["id", "title", "room", "start", "end", "reserved_start", "reserved_end", "resources"],
+    copied_headings(calendar.copied_event_columns),
+  )
+  expect bookings.size == calendar.entries.size
+  for row, entry in calendar.entries {
+    cells: List<Text> = [
+      event_id(row),
+      entry.title.text,
+      room_name(entry.room),
+      calendar.days.clock(entry.start()),
+      calendar.days.clock(entry.end()),
+      calendar.days.clock(entry.arrival()),
+      calendar.days.clock(entry.departure()),
+      rooms[entry.room][1],
+    ]
+    expect bookings[row] == cells + copied_cells(calendar.copied_event_columns, row)
+  }
+}
+
+// The seed chooses how the calendar is typed, which mustn't change the output.
+test "the output matches the model" (calendar: Calendar, seed: u32) with scenarios {
+  var typist = random.new(seed)
+  rooms_in = calendar.room_file(edit typist)
+  events_in = calendar.event_file(edit typist)
   scenarios.run(
     main.main,
     autostart: false,
     files: [("rooms", rooms_in.bytes), ("events", events_in.bytes)],
     () => {
       run = run_command("rooms events --out new")
-      rooms = saved_rows("rooms.csv")
-      resources = saved_rows("resources.csv")
-      lists = expected_lists(blocks, entries)
-      expect run.stdout
-        == "Rooms: {room_count}\nResources: {resources.size}\nBookings: {entries.size}\n{lists}"
+      expect run.stderr == ""
+      rooms = saved_rows(
+        "rooms.csv",
+        ["room", "resources"],
+        copied_headings(calendar.copied_room_columns),
+      )
+      resources = saved_rows("resources.csv", ["resource", "rooms"])
+      expect_rooms(calendar, rooms, resources)
+      expect_bookings(calendar, rooms)
+
+      totals =
+        "Rooms: {room_count}\nResources: {resources.size}\nBookings: {calendar.entries.size}\n"
+      lists = expected_lists(calendar)
+      expect run.stdout == totals + lists
       expect read_file("new/report.txt") == run.stdout
       expect run.exit_code == if lists.count(": 0\n") == 4 { 0 } else { 1 }
-
-      expect rooms.size == room_count
-      for a, row in rooms {
-        expect row[0] == "room {a}"
-        listed = resources.filter(resource => resource[1].split(';').has(row[0]))
-        expect row[1] == listed.map(resource => resource[0]).join(";")
-        for b, other in rooms {
-          is_shared = row[1].split(';').any(name => name != "" and other[1].split(';').has(name))
-          expect is_shared == (a == b or (blocks[a][b] and blocks[b][a]))
-        }
-      }
-
-      bookings = saved_rows("bookings.csv")
-      expect bookings.size == entries.size
-      for id, entry in entries {
-        end = entry.start + entry.length
-        expect bookings[id] == [
-          "{id}",
-          `a, "b"`,
-          "room {entry.room}",
-          clock(entry.start),
-          clock(end),
-          clock(entry.start - entry.setup),
-          clock(end + entry.cleanup),
-          rooms[entry.room][1],
-        ]
-      }
     },
   )
 }
