@@ -12,6 +12,8 @@ pub data RoomTable {
   detail_columns: List<Text>,
 }
 
+fn RoomTable.find(self, name: Str) -> RoomId? { @ids.get(unicode.name_key(name)) }
+
 pub data Schedule { bookings: List<Booking>, detail_columns: List<Text> }
 
 fn mistake(row: Row, message: Str) -> Mistake { Mistake { line: row.line, message } }
@@ -66,24 +68,59 @@ pub fn read_events(bytes: [u8], room_table: RoomTable) -> Schedule {
   Schedule { bookings: book_all(file.rows, room_table), detail_columns: file.detail_columns }
 }
 
-// The booking has the row's id and advertised times.
-spec fn is_from(booking: Booking, row: Row) -> Bool {
-  row.cells.size == 7
-    and booking.event.id == row.cells[0]
-    and wall_clock.parse(row.cells[3]) == booking.event.advertised.start
-    and wall_clock.parse(row.cells[4]) == booking.event.advertised.end
+// The cell is nothing but digits, which spell this number. No digits at all spell 0.
+spec fn says_minutes(cell: Str, minutes: Int) -> Bool {
+  cell.bytes.all(byte => '0' <= byte <= '9') and minutes == value_of_digits(cell, 10)
+}
+
+// Every part of the event is what its row says.
+spec fn is_from(event: Event, row: Row, room_table: RoomTable) -> Bool {
+  row.cells is [id, title, room, start, end, setup, cleanup]
+    and event.id == id
+    and event.title == title
+    and room_table.find(room) == event.room
+    and wall_clock.parse(start) == event.advertised.start
+    and wall_clock.parse(end) == event.advertised.end
+    and says_minutes(setup, event.setup)
+    and says_minutes(cleanup, event.cleanup)
+    and event.details == row.details
+}
+
+// The row describes an event that has an id, and whose reserved time is in the years 0000 to 9999.
+spec fn is_bookable(row: Row, room_table: RoomTable) -> Bool {
+  any booking: Booking {
+    is_from(booking.event, row, room_table) and not booking.event.id.is_empty()
+  }
+}
+
+spec fn have_distinct_ids(rows: [Row]) -> Bool {
+  every j in 0..rows.size {
+    every i in 0..j { rows[i].cells.first() != rows[j].cells.first() }
+  }
 }
 
 fn book_all(rows: [Row], room_table: RoomTable) -> List<Booking> {
   // No event is dropped or moved.
   claim if succeeds {
-    result.size == rows.size and every at, booking in result { is_from(booking, rows[at]) }
+    result.size == rows.size
+      and every at, booking in result { is_from(booking.event, rows[at], room_table) }
   }
+
+  claim succeeds == (have_distinct_ids(rows) and every row in rows { is_bookable(row, room_table) })
 
   var booked = List<Booking>(), mistakes = repeated_ids(rows)
   for done, row in rows {
     invariant if mistakes.is_empty() {
-      booked.size == done and every at, booking in booked { is_from(booking, rows[at]) }
+      booked.size == done
+        and every at, booking in booked { is_from(booking.event, rows[at], room_table) }
+    }
+
+    invariant if have_distinct_ids(rows) and every each in rows { is_bookable(each, room_table) } {
+      mistakes.is_empty()
+    }
+
+    invariant if mistakes.is_empty() {
+      repeated_ids(rows).is_empty() and every at in 0..done { is_bookable(rows[at], room_table) }
     }
 
     booking = book(row, room_table) catch e {
@@ -100,8 +137,20 @@ fn book_all(rows: [Row], room_table: RoomTable) -> List<Booking> {
 
 // An import might keep only one of two bookings that have the same id.
 fn repeated_ids(rows: [Row]) -> List<Mistake> {
+  claim if every row in rows { row.cells.first() != "" } {
+    result.is_empty() == have_distinct_ids(rows)
+  }
+
   var first_lines = Map<Text, Size>(), mistakes = List<Mistake>()
-  for row in rows {
+  for done, row in rows {
+    invariant every id: Text {
+      first_lines.has(id) == (id != "" and any at in 0..done { rows[at].cells.first() == id })
+    }
+
+    invariant if every each in rows { each.cells.first() != "" } {
+      mistakes.is_empty() == have_distinct_ids(rows[..done])
+    }
+
     id = row.cells[0]
     if first_lines.get(id) is some(line) {
       mistakes.push(mistake(row, "the id \"{id}\" is already on line {line}"))
@@ -114,12 +163,13 @@ fn repeated_ids(rows: [Row]) -> List<Mistake> {
 }
 
 fn book(row: Row, room_table: RoomTable) -> Booking {
-  claim if succeeds { is_from(result, row) }
+  claim if succeeds { is_from(result.event, row, room_table) }
+  claim succeeds == is_bookable(row, room_table)
 
   [id, title, room_name, start_cell, end_cell, setup_cell, cleanup_cell] =
     row.cells else panic("a row has a cell for each required column")
   if id.is_empty() { fail mistake(row, "the event has no id") }
-  room = room_table.ids.get(unicode.name_key(room_name))
+  room = room_table.find(room_name)
     else fail mistake(row, "the room \"{room_name}\" isn't in the room table")
   start = read_time(row, "start", start_cell)
   end = read_time(row, "end", end_cell)
