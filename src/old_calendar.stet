@@ -6,13 +6,25 @@ import ./rooms { Room, RoomId }
 import ./sheet { Mistake, Row }
 import ./wall_clock { WallTime }
 
-pub data RoomTable {
-  rooms: List<Room>,
+pub type RoomTable {
+  pub readonly rooms: List<Room>,
+  pub readonly detail_columns: List<Text>,
   ids: Map<Text, RoomId>,  // by the key of each room's name
-  detail_columns: List<Text>,
 }
+  claim every id, room in @rooms { @ids.get(unicode.name_key(room.name)) == id }
+  claim every key, id in @ids {
+    id < @rooms.size and unicode.name_key(@rooms[id].name) == key
+  }
 
-fn RoomTable.find(self, name: Str) -> RoomId? { @ids.get(unicode.name_key(name)) }
+spec fn is_same_name(a: Str, b: Str) -> Bool { unicode.name_key(a) == unicode.name_key(b) }
+
+fn RoomTable.find(self, name: Str) -> RoomId? {
+  claim every id: RoomId {
+    (result == id) == (id < @rooms.size and is_same_name(@rooms[id].name, name))
+  }
+
+  @ids.get(unicode.name_key(name))
+}
 
 pub data Schedule { bookings: List<Booking>, detail_columns: List<Text> }
 
@@ -20,10 +32,98 @@ fn mistake(row: Row, message: Str) -> Mistake { Mistake { line: row.line, messag
 
 pub fn read_rooms(bytes: [u8]) -> RoomTable {
   file = sheet.parse(bytes, required: ["room", "blocks"], reserved: ["resources"])
-  var ids = Map<Text, RoomId>(), mistakes = List<Mistake>()
+  room_table_of(file.rows, file.detail_columns)
+}
+
+// The row's list of blocked rooms has `name` somewhere between its semicolons.
+spec fn says_it_blocks(row: Row, name: Str) -> Bool {
+  row.cells is [_, blocks] and any part in blocks.split(';').list() { is_spelling_of(part, name) }
+}
+
+spec fn is_spelling_of(part: Str, name: Str) -> Bool {
+  unicode.trim(part) != "" and is_same_name(unicode.trim(part), name)
+}
+
+// Each row is one room, in order, which blocks exactly the rooms that its row names.
+spec fn are_from(rooms: [Room], rows: [Row]) -> Bool {
+  rooms.size == rows.size and every at, room in rooms {
+    rows[at].cells.first() == room.name
+      and rows[at].details == room.details
+      and every other: RoomId {
+        room.blocks.has(other)
+          == (other < rooms.size and says_it_blocks(rows[at], rooms[other].name))
+      }
+  }
+}
+
+spec fn have_good_names(rows: [Row]) -> Bool {
+  every at, row in rows {
+    row.cells is [name, _] and name != "" and not name.has(';') and every earlier in 0..at {
+      rows[earlier].cells is [other, _] and not is_same_name(other, name)
+    }
+  }
+}
+
+// Every room that's said to be blocked has a row of its own.
+spec fn block_only_known_rooms(rows: [Row]) -> Bool {
+  every row in rows {
+    row.cells is [_, blocks] and every part in blocks.split(';').list() {
+      unicode.trim(part) == ""
+        or any other in rows { other.cells is [name, _] and is_spelling_of(part, name) }
+    }
+  }
+}
+
+fn room_table_of(rows: [Row], detail_columns: [Text]) -> RoomTable {
+  require rows.all(row => row.cells.size == 2)
+  claim if succeeds {
+    are_from(result.rooms, rows) and result.detail_columns == detail_columns
+  }
+
+  claim succeeds == (have_good_names(rows) and block_only_known_rooms(rows))
+
+  var rooms = List<Room>(), mistakes = List<Mistake>()
 
   // A room can block one that's further down, so all of the names come first.
-  for id, row in file.rows {
+  ids = number_rooms(rows, edit mistakes)
+  for done, row in rows {
+    invariant rooms.size == done
+    invariant every at, room in rooms {
+      room.name == rows[at].cells[0]
+        and room.details == rows[at].details
+        and are_looked_up(room.blocks, rows[at].cells[1], ids)
+    }
+
+    invariant mistakes.is_empty()
+      == (have_good_names(rows) and every at in 0..done { are_known(rows[at].cells[1], ids) })
+
+    blocks = blocked_rooms(row, ids, edit mistakes)
+    rooms.push(Room { name: row.cells[0], blocks, details: row.details })
+  }
+
+  sheet.refuse_if_any(mistakes)
+  RoomTable { rooms, ids, detail_columns }
+}
+
+fn number_rooms(rows: [Row], edit mistakes: List<Mistake>) -> Map<Text, RoomId> {
+  proved require every row in rows { row.cells.size == 2 }
+  claim mistakes.is_empty() == (old mistakes.is_empty() and have_good_names(rows))
+  claim every key, id in result {
+    id < rows.size and unicode.name_key(rows[id].cells[0]) == key
+  }
+
+  claim if mistakes.is_empty() {
+    every id, row in rows { result.get(unicode.name_key(row.cells[0])) == id }
+  }
+
+  var ids = Map<Text, RoomId>()
+  for id, row in rows {
+    invariant mistakes.is_empty() == (old mistakes.is_empty() and have_good_names(rows[..id]))
+    invariant every key, at in ids { at < id and unicode.name_key(rows[at].cells[0]) == key }
+    invariant if mistakes.is_empty() {
+      every at in 0..id { ids.get(unicode.name_key(rows[at].cells[0])) == at }
+    }
+
     name = row.cells[0]
     key = unicode.name_key(name)
     if name.is_empty() {
@@ -31,30 +131,58 @@ pub fn read_rooms(bytes: [u8]) -> RoomTable {
     } else if name.has(';') {
       mistakes.push(mistake(row, "\"{name}\" has a semicolon, which is for separating names"))
     } else if ids.get(key) is some(earlier) {
-      mistakes.push(mistake(row, "\"{name}\" is already on line {file.rows[earlier].line}"))
+      mistakes.push(mistake(row, "\"{name}\" is already on line {rows[earlier].line}"))
     } else {
       ids[key] = id
     }
   }
 
-  var rooms = List<Room>()
-  for row in file.rows {
-    var blocks = Set<RoomId>()
-    for listed in row.cells[1].split(';') {
-      name = unicode.trim(listed)
-      if name.is_empty() { continue }
-      if ids.get(unicode.name_key(name)) is some(id) {
-        blocks.add(id)
-      } else {
-        mistakes.push(mistake(row, "it blocks \"{name}\", which has no row of its own"))
-      }
+  ids
+}
+
+spec fn is_key_of(part: Str, id: RoomId, ids: Map<Text, RoomId>) -> Bool {
+  unicode.trim(part) != "" and ids.get(unicode.name_key(unicode.trim(part))) == id
+}
+
+spec fn are_looked_up(blocks: Set<RoomId>, cell: Str, ids: Map<Text, RoomId>) -> Bool {
+  every id: RoomId {
+    blocks.has(id) == any part in cell.split(';').list() { is_key_of(part, id, ids) }
+  }
+}
+
+spec fn is_known(part: Str, ids: Map<Text, RoomId>) -> Bool {
+  unicode.trim(part) == "" or ids.has(unicode.name_key(unicode.trim(part)))
+}
+
+spec fn are_known(cell: Str, ids: Map<Text, RoomId>) -> Bool {
+  every part in cell.split(';').list() { is_known(part, ids) }
+}
+
+fn blocked_rooms(row: Row, ids: Map<Text, RoomId>, edit mistakes: List<Mistake>) -> Set<RoomId> {
+  proved require row.cells.size == 2
+  claim are_looked_up(result, row.cells[1], ids)
+  claim mistakes.is_empty() == (old mistakes.is_empty() and are_known(row.cells[1], ids))
+
+  parts = row.cells[1].split(';').list()
+  var blocks = Set<RoomId>()
+  for done, part in parts {
+    invariant every id: RoomId {
+      blocks.has(id) == any at in 0..done { is_key_of(parts[at], id, ids) }
     }
 
-    rooms.push(Room { name: row.cells[0], blocks, details: row.details })
+    invariant mistakes.is_empty()
+      == (old mistakes.is_empty() and every at in 0..done { is_known(parts[at], ids) })
+
+    name = unicode.trim(part)
+    if name.is_empty() { continue }
+    if ids.get(unicode.name_key(name)) is some(id) {
+      blocks.add(id)
+    } else {
+      mistakes.push(mistake(row, "it blocks \"{name}\", which has no row of its own"))
+    }
   }
 
-  sheet.refuse_if_any(mistakes)
-  RoomTable { rooms, ids, detail_columns: file.detail_columns }
+  blocks
 }
 
 pub fn read_events(bytes: [u8], room_table: RoomTable) -> Schedule {
