@@ -3,7 +3,7 @@
 import unicode
 import ./bookings { Booking, Event, Minutes, Span, reserve }
 import ./rooms { Room, RoomId }
-import ./sheet { Mistake, Row }
+import ./sheet { Mistake, Row, Sheet, is_sheet_of, records_in }
 import ./wall_clock { WallTime }
 
 pub type RoomTable {
@@ -30,7 +30,20 @@ pub data Schedule { bookings: List<Booking>, detail_columns: List<Text> }
 
 fn mistake(row: Row, message: Str) -> Mistake { Mistake { line: row.line, message } }
 
+pub spec fn RoomTable.is_read_from(self, records: [List<Text>]) -> Bool {
+  any file: Sheet {
+    is_sheet_of(file, records, ["room", "blocks"])
+      and are_from(@rooms, file.rows)
+      and block_only_known_rooms(file.rows)
+      and @detail_columns == file.detail_columns
+  }
+}
+
 pub fn read_rooms(bytes: [u8]) -> RoomTable {
+  claim if succeeds {
+    records_in(bytes) is some(records) and result.is_read_from(records)
+  }
+
   file = sheet.parse(bytes, required: ["room", "blocks"], reserved: ["resources"])
   room_table_of(file.rows, file.detail_columns)
 }
@@ -75,7 +88,7 @@ spec fn block_only_known_rooms(rows: [Row]) -> Bool {
 }
 
 fn room_table_of(rows: [Row], detail_columns: [Text]) -> RoomTable {
-  require rows.all(row => row.cells.size == 2)
+  proved require every row in rows { row.cells.size == 2 }
   claim if succeeds {
     are_from(result.rooms, rows) and result.detail_columns == detail_columns
   }
@@ -185,7 +198,30 @@ fn blocked_rooms(row: Row, ids: Map<Text, RoomId>, edit mistakes: List<Mistake>)
   blocks
 }
 
+pub spec fn Schedule.is_read_from(self, records: [List<Text>], room_table: RoomTable) -> Bool {
+  any file: Sheet {
+    is_sheet_of(file, records, ["id", "title", "room", "start", "end", "setup", "cleanup"])
+      and are_booked_from(@bookings, file.rows, room_table)
+      and @detail_columns == file.detail_columns
+  }
+}
+
 pub fn read_events(bytes: [u8], room_table: RoomTable) -> Schedule {
+  claim if succeeds {
+    records_in(bytes) is some(records) and result.is_read_from(records, room_table)
+  }
+
+  // The harm: an event goes missing, here or in an import that keeps one booking for each id.
+  claim if succeeds {
+    records_in(bytes) is some(records) and result.bookings.size == records.size - 1
+  }
+
+  claim if succeeds {
+    every at, booking in result.bookings {
+      every earlier in 0..at { result.bookings[earlier].event.id != booking.event.id }
+    }
+  }
+
   // Setup and cleanup are required, or a misspelled heading would silently lose them.
   file = sheet.parse(
     bytes,
@@ -214,6 +250,11 @@ spec fn is_from(event: Event, row: Row, room_table: RoomTable) -> Bool {
     and event.details == row.details
 }
 
+spec fn are_booked_from(bookings: [Booking], rows: [Row], room_table: RoomTable) -> Bool {
+  bookings.size == rows.size
+    and every at, booking in bookings { is_from(booking.event, rows[at], room_table) }
+}
+
 // The row describes an event that has an id, and whose reserved time is in the years 0000 to 9999.
 spec fn is_bookable(row: Row, room_table: RoomTable) -> Bool {
   any booking: Booking {
@@ -229,11 +270,7 @@ spec fn have_distinct_ids(rows: [Row]) -> Bool {
 
 fn book_all(rows: [Row], room_table: RoomTable) -> List<Booking> {
   // No event is dropped or moved.
-  claim if succeeds {
-    result.size == rows.size
-      and every at, booking in result { is_from(booking.event, rows[at], room_table) }
-  }
-
+  claim if succeeds { are_booked_from(result, rows, room_table) }
   claim succeeds == (have_distinct_ids(rows) and every row in rows { is_bookable(row, room_table) })
 
   var booked = List<Booking>(), mistakes = repeated_ids(rows)

@@ -30,13 +30,70 @@ fn one_mistake(line: Size, message: Str) -> Mistakes {
   Mistakes { list: [Mistake { line, message }] }
 }
 
+fn is_filled(cells: [Text]) -> Bool { cells.any(cell => unicode.trim(cell) != "") }
+
+// The positions of the columns that have a name, but aren't required.
+spec fn copied_columns(header: [Text], required: [Str]) -> [Int] {
+  range_list(0, header.size).filter(at => is_copied(header[at], required))
+}
+
+spec fn is_copied(heading: Str, required: [Str]) -> Bool {
+  unicode.name_key(heading) != "" and not required.has(unicode.name_key(heading))
+}
+
+spec fn are_copies(details: [Text], cells: [Text], header: [Text], required: [Str]) -> Bool {
+  columns = copied_columns(header, required)
+  details.size == columns.size and every at, column in columns { cells.get(column) == details[at] }
+}
+
+// Each of `cells` is in the row, where its heading says, unless it's blank and has no heading.
+spec fn is_row_of(row: Row, cells: [Text], header: [Text], required: [Str]) -> Bool {
+  cells.size == header.size
+    and row.cells.size == required.size
+    and are_copies(row.details, cells, header, required)
+    and every column, heading in header {
+      name = unicode.name_key(heading)
+      cell = unicode.trim(cells[column])
+      (name != "" or cell == "") and every at in 0..required.size {
+        if required[at] == name { row.cells[at] == cell }
+      }
+    }
+}
+
+// The first of `records` is a header with each required column, and each of the rest is one row.
+pub spec fn is_sheet_of(sheet: Sheet, records: [List<Text>], required: [Str]) -> Bool {
+  records.first() is some(header)
+    and (every name in required {
+      any heading in header { unicode.name_key(heading) == name }
+    })
+    and are_copies(sheet.detail_columns, header, header, required)
+    and sheet.rows.size == records.size - 1
+    and every at, row in sheet.rows { is_row_of(row, records[at + 1], header, required) }
+}
+
+// What the CSV library finds in a file, apart from its blank rows. Only claims call this.
+pub fn records_in(bytes: [u8]) -> List<List<Text>>? {
+  records = csv.rows(try bytes.utf8(), ',') catch _ { return none }
+  records.filter(cells => is_filled(cells))
+}
+
 // The header has to have each of `required`, and none of `reserved`, which the output adds.
 pub fn parse(bytes: [u8], required: [Str], reserved: [Str]) -> Sheet {
+  claim if succeeds {
+    records_in(bytes) is some(records) and is_sheet_of(result, records, required)
+  }
+
   lines = filled_rows(decode(bytes))
+  prove records_in(bytes) == lines.map(row => row.1)
   (header_line, header) = lines.first() else fail one_mistake(1, "the file has no header row")
   layout = find_columns(header_line, header, required, reserved)
   var rows = List<Row>(), mistakes = List<Mistake>()
-  for (line, cells) in lines[1..] {
+  for done, (line, cells) in lines[1..] {
+    invariant if mistakes.is_empty() {
+      rows.size == done
+        and every at, row in rows { is_row_of(row, lines[at + 1].1, header, required) }
+    }
+
     if cells.size != header.size {
       message =
         "the row has {cells.size.with_noun("cell", "cells")}, but the header has {header.size}"
@@ -68,18 +125,68 @@ fn decode(bytes: [u8]) -> Str {
 
 // Returns each row that has anything in it, with the line that it starts on.
 fn filled_rows(text: Str) -> List<(Size, List<Text>)> {
+  claim if succeeds {
+    result.map(row => row.1) == csv.rows(text, ',').filter(cells => is_filled(cells))
+  }
+
+  spec var seen = List<List<Text>>()
   var reader = csv.reader(text, ','), rows = List<(Size, List<Text>)>()
+  spec whole = reader.remaining()
+  spec records = csv.table_of(whole, ',')
   loop {
+    invariant reader.separator_byte() == ',' and not reader.is_exact()
+    invariant rows.map(row => row.1) == seen.filter(cells => is_filled(cells))
+    invariant seen.size <= records.size and csv.has_same_cells(seen, records[..seen.size])
+    invariant records[seen.size..] == csv.table_of(reader.remaining(), ',')
+    invariant csv.is_table(whole, ',', reader.max_cells)
+      == csv.is_table(reader.remaining(), ',', reader.max_cells)
+
     has_row = reader.next() catch e { fail one_mistake(e.line, "{e.kind.message()}") }
-    if not has_row { return rows }
+    if not has_row {
+      prove csv.has_same_cells(seen, records)
+      prove csv.rows(text, ',') == seen
+      return rows
+    }
+
+    spec seen += [reader.row]
     if not reader.row.all(cell => is_blank(cell)) { rows.push((reader.line, reader.row)) }
   }
 }
 
+spec fn is_layout_of(layout: Layout, header: [Text], required: [Str]) -> Bool {
+  layout.details.map(at => Int(at)) == copied_columns(header, required)
+    and layout.required.size == required.size
+    and (every column in layout.required { column < header.size })
+    and every column, heading in header {
+      name = unicode.name_key(heading)
+      (name != "" or layout.unnamed.has(column)) and every at in 0..required.size {
+        (required[at] == name) == (layout.required[at] == column)
+      }
+    }
+}
+
 fn find_columns(line: Size, header: [Text], required: [Str], reserved: [Str]) -> Layout {
+  claim if succeeds { is_layout_of(result, header, required) }
+
   var layout = Layout { required: [], details: [], unnamed: [] }
   var positions = Map<Text, Size>(), mistakes = List<Mistake>()
   for at, heading in header {
+    invariant every key, column in positions {
+      column < at and unicode.name_key(header[column]) == key and key != ""
+    }
+
+    invariant if mistakes.is_empty() {
+      layout.details.map(column => Int(column))
+        == range_list(0, at).filter(column => is_copied(header[column], required))
+    }
+
+    invariant if mistakes.is_empty() {
+      every column in 0..at {
+        key = unicode.name_key(header[column])
+        if key == "" { layout.unnamed.has(column) } else { positions.get(key) == column }
+      }
+    }
+
     name = unicode.name_key(heading)
     if name.is_empty() {
       layout.unnamed.push(at)
@@ -96,7 +203,14 @@ fn find_columns(line: Size, header: [Text], required: [Str], reserved: [Str]) ->
     }
   }
 
-  for name in required {
+  spec was_clean = mistakes.is_empty()
+  for done, name in required {
+    invariant if mistakes.is_empty() {
+      was_clean
+        and layout.required.size == done
+        and every at in 0..done { positions.get(required[at]) == layout.required[at] }
+    }
+
     if positions.get(name) is some(at) {
       layout.required.push(at)
     } else {
