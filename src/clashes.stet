@@ -46,15 +46,19 @@ fn classify(rooms: [Room], plan: Plan, a: Booking, b: Booking) -> Kind? {
   }
 }
 
+// Booking `a` has the earlier reserved start, or the earlier row if they start together.
+spec fn comes_before(bookings: [Booking], a: Int, b: Int) -> Bool {
+  bookings.get(a) is some(x)
+    and bookings.get(b) is some(y)
+    and (x.reserved.start < y.reserved.start or (x.reserved.start == y.reserved.start and a < b))
+}
+
 // Returns the bookings' positions, in the order that their reserved times start.
 fn by_start(bookings: [Booking]) -> List<Size> {
   claim every at in 0..bookings.size { result.has(at) }
   claim every at in result { at < bookings.size }
   claim every i in 0..result.size {
-    every j in i + 1..result.size {
-      result[i] != result[j]
-        and bookings[result[i]].reserved.start <= bookings[result[j]].reserved.start
-    }
+    every j in i + 1..result.size { comes_before(bookings, result[i], result[j]) }
   }
 
   var order: List<Size> = List.filled_by(bookings.size, at => at)
@@ -67,16 +71,55 @@ spec fn is_true(finding: Finding, rooms: [Room], plan: Plan, bookings: [Booking]
     and is_of_kind(finding.kind, rooms, plan, bookings[finding.first], bookings[finding.second])
 }
 
-// Returns every finding, with the earliest in time first.
+spec fn Finding.earlier(self, bookings: [Booking]) -> Size {
+  if comes_before(bookings, @first, @second) { @first } else { @second }
+}
+
+spec fn Finding.later(self, bookings: [Booking]) -> Size {
+  if comes_before(bookings, @first, @second) { @second } else { @first }
+}
+
+// Pairs go by their earlier booking, and then by their later one.
+spec fn Finding.precedes(self, earlier: Size, later: Size, bookings: [Booking]) -> Bool {
+  comes_before(bookings, @earlier(bookings), earlier)
+    or (@earlier(bookings) == earlier and comes_before(bookings, @later(bookings), later))
+}
+
+pub spec fn are_in_order(findings: [Finding], bookings: [Booking]) -> Bool {
+  every j, finding in findings {
+    every i in 0..j {
+      findings[i].precedes(finding.earlier(bookings), finding.later(bookings), bookings)
+    }
+  }
+}
+
+// Returns every finding once, with the earliest in time first.
 pub fn find(rooms: [Room], plan: Plan, bookings: [Booking]) -> List<Finding> {
   claim every finding: Finding {
     result.has(finding) == is_true(finding, rooms, plan, bookings)
   }
 
+  claim are_in_order(result, bookings)
+
   order = by_start(bookings)
   var findings = List<Finding>()
   for rank, earlier in order {
+    invariant are_in_order(findings, bookings)
+    invariant every finding in findings {
+      every i in rank..order.size { comes_before(bookings, finding.earlier(bookings), order[i]) }
+    }
+
     for next in rank + 1..order.size {
+      invariant are_in_order(findings, bookings)
+      invariant every finding in findings {
+        finding.earlier(bookings) == earlier
+          or comes_before(bookings, finding.earlier(bookings), earlier)
+      }
+
+      invariant if next < order.size {
+        every finding in findings { finding.precedes(earlier, order[next], bookings) }
+      }
+
       invariant every finding in findings { is_true(finding, rooms, plan, bookings) }
       invariant every i in 0..rank {
         every j in i + 1..order.size {

@@ -1,8 +1,10 @@
 // The whole conversion, with its rules stated in the old table's terms.
 import ./bookings { Booking }
-import ./clashes { Finding, have_time_in_common }
+import ./clashes { Finding, Kind, are_in_order, have_time_in_common }
 import ./resources { Plan, have_in_common }
-import ./rooms { OneWay, Room, exclude_each_other, is_one_way, one_way_restrictions }
+import ./rooms {
+  OneWay, Room, are_distinct_and_by_row, exclude_each_other, is_one_way, one_way_restrictions,
+}
 
 // What was worked out from the rooms and bookings, which it refers to by position.
 pub data Conversion { plan: Plan, one_way: List<OneWay>, findings: List<Finding> }
@@ -10,6 +12,16 @@ pub data Conversion { plan: Plan, one_way: List<OneWay>, findings: List<Finding>
 spec fn is_reported_as_clash(findings: [Finding], first: Size, second: Size) -> Bool {
   findings.has(Finding { first, second, kind: :newly_exposed })
     or findings.has(Finding { first, second, kind: :already_there })
+}
+
+spec fn is_right_kind(kind: Kind, rooms: [Room], a: Booking, b: Booking) -> Bool {
+  (x, y) = (a.event.room, b.event.room)
+  was_visible = have_time_in_common(a.event.advertised, b.event.advertised)
+  have_time_in_common(a.reserved, b.reserved) and match kind {
+    :newly_exposed => exclude_each_other(rooms, x, y) and not was_visible
+    :already_there => exclude_each_other(rooms, x, y) and was_visible
+    :across_one_way => is_one_way(rooms, x, y) or is_one_way(rooms, y, x)
+  }
 }
 
 pub fn convert(rooms: [Room], bookings: [Booking]) -> Conversion {
@@ -30,6 +42,22 @@ pub fn convert(rooms: [Room], bookings: [Booking]) -> Conversion {
       is_reported_as_clash(result.findings, i, j)
         == (exclude_each_other(rooms, bookings[i].event.room, bookings[j].event.room)
           and have_time_in_common(bookings[i].reserved, bookings[j].reserved))
+    }
+  }
+
+  // Each finding is about two real bookings, and is under the right heading.
+  claim every finding in result.findings {
+    finding.first < finding.second < bookings.size
+      and is_right_kind(finding.kind, rooms, bookings[finding.first], bookings[finding.second])
+  }
+
+  claim are_distinct_and_by_row(result.one_way)
+  claim are_in_order(result.findings, bookings)
+
+  // No pair is counted twice, even under different headings.
+  claim every j, later in result.findings {
+    every earlier in result.findings[..j] {
+      earlier.first != later.first or earlier.second != later.second
     }
   }
 

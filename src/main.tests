@@ -130,3 +130,16 @@ test "two runs at once never mix their files" with scenarios {
     check_concurrent("rooms events --out new", "rooms other --out new", busy: ["busy"])
   })
 }
+
+test "one-way restrictions are listed once each, as the table orders them" with scenarios {
+  with_example(() => {
+    write_file("rooms", "room,blocks\nC,B;A;b\nA,B\nB,\n")
+    write_file("events", event_header)
+    expect run_command("rooms events").stdout.contains(
+      "enforce: 3\n"
+        + "  C blocks B, but not the other way around\n"
+        + "  C blocks A, but not the other way around\n"
+        + "  A blocks B, but not the other way around\n\n"
+    )
+  })
+}

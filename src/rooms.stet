@@ -30,15 +30,27 @@ pub spec fn is_one_way(rooms: [Room], blocker: Int, blocked: Int) -> Bool {
   lists(rooms, blocker, blocked) and not lists(rooms, blocked, blocker)
 }
 
+// No restriction is there twice, and they're in the order of their blockers' rows.
+pub spec fn are_distinct_and_by_row(restrictions: [OneWay]) -> Bool {
+  every j, later in restrictions {
+    every i in 0..j {
+      restrictions[i] != later and restrictions[i].blocker <= later.blocker
+    }
+  }
+}
+
 // Returns the restrictions that shared resources can't express.
 pub fn one_way_restrictions(rooms: [Room]) -> List<OneWay> {
   claim every pair: OneWay {
     result.has(pair) == is_one_way(rooms, pair.blocker, pair.blocked)
   }
 
+  claim are_distinct_and_by_row(result)
+
   var restrictions = List<OneWay>()
   for blocker, room in rooms {
     for blocked in room.blocks {
+      invariant are_distinct_and_by_row(restrictions)
       invariant every pair: OneWay {
         restrictions.has(pair)
           == (is_one_way(rooms, pair.blocker, pair.blocked)
