@@ -12,6 +12,21 @@ import ./sheet { Mistakes }
 
 const program = "room-conflicts"
 
+// Nothing is written unless both files were accepted, and then it's all of what was read from them.
+claim never uses files except [io.read, save]
+
+claim before save(_, room_table, schedule, converted) {
+  (any old_calendar.read_rooms(_) returned found { identical(found, room_table) })
+    and (any old_calendar.read_events(_, known) returned found {
+      identical(known, room_table) and identical(found, schedule)
+    })
+    and any conversion.convert(rooms, bookings) returned made {
+      identical(rooms, room_table.rooms)
+        and identical(bookings, schedule.bookings)
+        and identical(made, converted)
+    }
+}
+
 // Converts a table of clashing rooms into shared resources, and its events into bookings.
 data Options {
   rooms: cli.File,   // CSV with the columns room and blocks
@@ -65,6 +80,13 @@ fn save(folder: Path, room_table: RoomTable, schedule: Schedule, converted: Conv
 }
 
 fn run(options: Options) -> Outcome {
+  // The harm: a script takes exit code 0 to mean that it's safe to import, and it isn't.
+  claim if succeeds {
+    any conversion.convert(_, _) returned made {
+      (result.exit_code == 0) == (made.one_way.size + made.findings.size == 0)
+    }
+  }
+
   room_table = load(options.rooms, bytes => old_calendar.read_rooms(bytes))
   schedule = load(options.events, bytes => old_calendar.read_events(bytes, room_table))
   converted = conversion.convert(room_table.rooms, schedule.bookings)
