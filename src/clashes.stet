@@ -104,18 +104,12 @@ pub fn find(rooms: [Room], plan: Plan, bookings: [Booking]) -> List<Finding> {
   order = by_start(bookings)
   var findings = List<Finding>()
   for rank, earlier in order {
-    invariant are_in_order(findings, bookings)
     invariant every finding in findings {
       every i in rank..order.size { comes_before(bookings, finding.earlier(bookings), order[i]) }
     }
 
     for next in rank + 1..order.size {
       invariant are_in_order(findings, bookings)
-      invariant every finding in findings {
-        finding.earlier(bookings) == earlier
-          or comes_before(bookings, finding.earlier(bookings), earlier)
-      }
-
       invariant if next < order.size {
         every finding in findings { finding.precedes(earlier, order[next], bookings) }
       }

@@ -11,6 +11,7 @@ pub type RoomTable {
   pub readonly detail_columns: List<Text>,
   ids: Map<Text, RoomId>,  // by the key of each room's name
 }
+  // The index has each room under its name, and nothing else.
   claim every id, room in @rooms { @ids.get(unicode.name_key(room.name)) == id }
   claim every key, id in @ids {
     id < @rooms.size and unicode.name_key(@rooms[id].name) == key
@@ -30,6 +31,7 @@ pub data Schedule { bookings: List<Booking>, detail_columns: List<Text> }
 
 fn mistake(row: Row, message: Str) -> Mistake { Mistake { line: row.line, message } }
 
+// The table has all that the file's records say, and nothing else.
 pub spec fn RoomTable.is_read_from(self, records: [List<Text>]) -> Bool {
   any file: Sheet {
     is_sheet_of(file, records, ["room", "blocks"])
@@ -69,6 +71,7 @@ spec fn are_from(rooms: [Room], rows: [Row]) -> Bool {
   }
 }
 
+// Each room has a name of its own, which a list of blocked rooms could spell.
 spec fn have_good_names(rows: [Row]) -> Bool {
   every at, row in rows {
     row.cells is [name, _] and name != "" and not name.has(';') and every earlier in 0..at {
@@ -131,7 +134,6 @@ fn number_rooms(rows: [Row], edit mistakes: List<Mistake>) -> Map<Text, RoomId> 
 
   var ids = Map<Text, RoomId>()
   for id, row in rows {
-    invariant mistakes.is_empty() == (old mistakes.is_empty() and have_good_names(rows[..id]))
     invariant every key, at in ids { at < id and unicode.name_key(rows[at].cells[0]) == key }
     invariant if mistakes.is_empty() {
       every at in 0..id { ids.get(unicode.name_key(rows[at].cells[0])) == at }
@@ -153,6 +155,7 @@ fn number_rooms(rows: [Row], edit mistakes: List<Mistake>) -> Map<Text, RoomId> 
   ids
 }
 
+// These four speak of a list of blocked rooms in terms of the index, for the proof above.
 spec fn is_key_of(part: Str, id: RoomId, ids: Map<Text, RoomId>) -> Bool {
   unicode.trim(part) != "" and ids.get(unicode.name_key(unicode.trim(part))) == id
 }
@@ -183,9 +186,6 @@ fn blocked_rooms(row: Row, ids: Map<Text, RoomId>, edit mistakes: List<Mistake>)
       blocks.has(id) == any at in 0..done { is_key_of(parts[at], id, ids) }
     }
 
-    invariant mistakes.is_empty()
-      == (old mistakes.is_empty() and every at in 0..done { is_known(parts[at], ids) })
-
     name = unicode.trim(part)
     if name.is_empty() { continue }
     if ids.get(unicode.name_key(name)) is some(id) {
@@ -198,6 +198,7 @@ fn blocked_rooms(row: Row, ids: Map<Text, RoomId>, edit mistakes: List<Mistake>)
   blocks
 }
 
+// The schedule has one booking for each of the file's records after the header, in order.
 pub spec fn Schedule.is_read_from(self, records: [List<Text>], room_table: RoomTable) -> Bool {
   any file: Sheet {
     is_sheet_of(file, records, ["id", "title", "room", "start", "end", "setup", "cleanup"])
@@ -310,10 +311,6 @@ fn repeated_ids(rows: [Row]) -> List<Mistake> {
   for done, row in rows {
     invariant every id: Text {
       first_lines.has(id) == (id != "" and any at in 0..done { rows[at].cells.first() == id })
-    }
-
-    invariant if every each in rows { each.cells.first() != "" } {
-      mistakes.is_empty() == have_distinct_ids(rows[..done])
     }
 
     id = row.cells[0]

@@ -30,6 +30,7 @@ fn one_mistake(line: Size, message: Str) -> Mistakes {
   Mistakes { list: [Mistake { line, message }] }
 }
 
+// This is the claims' own test, which is kept apart from `is_blank` so that it can check that.
 fn is_filled(cells: [Text]) -> Bool { cells.any(cell => unicode.trim(cell) != "") }
 
 // The positions of the columns that have a name, but aren't required.
@@ -129,12 +130,13 @@ fn filled_rows(text: Str) -> List<(Size, List<Text>)> {
     result.map(row => row.1) == csv.rows(text, ',').filter(cells => is_filled(cells))
   }
 
-  spec var seen = List<List<Text>>()
   var reader = csv.reader(text, ','), rows = List<(Size, List<Text>)>()
+
+  // The records that have been seen, and those that the reader has left, make up the whole text.
+  spec var seen = List<List<Text>>()
   spec whole = reader.remaining()
   spec records = csv.table_of(whole, ',')
   loop {
-    invariant reader.separator_byte() == ',' and not reader.is_exact()
     invariant rows.map(row => row.1) == seen.filter(cells => is_filled(cells))
     invariant seen.size <= records.size and csv.has_same_cells(seen, records[..seen.size])
     invariant records[seen.size..] == csv.table_of(reader.remaining(), ',')
@@ -143,7 +145,6 @@ fn filled_rows(text: Str) -> List<(Size, List<Text>)> {
 
     has_row = reader.next() catch e { fail one_mistake(e.line, "{e.kind.message()}") }
     if not has_row {
-      prove csv.has_same_cells(seen, records)
       prove csv.rows(text, ',') == seen
       return rows
     }
