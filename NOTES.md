@@ -12,7 +12,7 @@
 3. Every restriction that runs only one way is reported.
 4. Advertised event times never change, and a booking reserves exactly its event with its setup and cleanup.
 5. Bookings that clash once setup and cleanup are included are both reported, and no others are said to clash.
-6. No event is moved or dropped: each becomes one booking, or else nothing is written.
+6. No event is moved or dropped, and no room or blocked room is lost: each row becomes one booking or room, with all that the row says, or else nothing is written.
 7. The output appears whole or not at all, and never replaces a file.
 
 ## Other rules

@@ -53,22 +53,55 @@ The CSV files are for importing, so cells aren't guarded against a spreadsheet t
 
 ## How it's checked
 
-**Proved,** of the rooms and events once they have been read:
+**Proved about reading:**
+- If a file is accepted, no row is lost unless it's blank, and each cell goes where its heading says.
+- Each row of the table becomes one room, in order, which blocks exactly the rooms that the row names.
+- Each event's row becomes one booking, in order, with that row's id, title, room, advertised times,
+  setup, cleanup and copied cells. No two bookings have the same id.
+- A time is accepted exactly when it shows a real date and time in one of the allowed forms, and
+  it's read as the time that it shows.
+- Once a file's header and shape are accepted, its rows are refused only if a room's name, a blocked
+  room, an id, an event's room, a time or a number of minutes breaks a rule.
+
+**Proved about converting:**
 - Two different rooms share a resource exactly when the table says that they block each other both
   ways, and every room has a resource.
-- The restrictions found to be one-way are exactly those that are.
-- If the events are accepted, each row becomes one booking, in order, with its id and its advertised times.
+- The restrictions found to be one-way are exactly those that are. Each is found once, in the order
+  of the table's rows.
 - A booking reserves exactly its advertised time plus its setup and cleanup.
 - Two bookings are found to clash exactly when their reserved times overlap, and they're in one room
   or in rooms that block each other both ways. The clash is newly exposed exactly when their
   advertised times don't overlap.
-- No overlap is missed where either room blocks the other, even one way.
+- No overlap is missed where either room blocks the other, even one way, and none is made up.
+- No pair of bookings is found twice, and pairs are in order of their earlier reserved start.
 
-**Only tested:** reading the CSV files, matching room names, reading and writing times and minutes,
-accepting good input and refusing bad, writing the files and the report, and the exit codes. The
-whole command is compared with a slow model on generated calendars. Simulated crashes and disk
-faults test that the folder appears whole or not at all. A script converts 201,600 events in 300
-rooms, which takes about half a second and 170 MB.
+**Proved about writing:**
+- The texts made for rooms.csv and bookings.csv read back as a header and one row for each room or
+  booking, in order, with the right value in each column. Two rows name a resource in common exactly
+  when their rooms share one.
+- Saving starts only after both files are accepted, and is given just what was read and converted.
+  Nothing else writes a file.
+- A run that finishes is judged to have nothing to review exactly when nothing was found.
+
+**Where the proofs stop:** they say nothing about a run that panics or runs out of memory. They take
+the word of Stet's libraries for what CSV and dates are, what counts as a space, and which two names
+are the same.
+
+**Only tested:**
+- The report's text, including that it prints all that was found, and the order of the one-way
+  restrictions within one row.
+- resources.csv, and that resources are few.
+- That a good header and shape are accepted, that a repeated or reserved heading is refused, and the
+  words and line numbers of mistakes.
+- That the named files are the ones read, that each text is saved under the right name, and the
+  exit code that the command ends with.
+- That the folder appears whole or not at all and replaces no file, with simulated crashes, disk
+  faults and two runs at once.
+
+The command's files and its whole report are compared with a slow model on generated calendars of 5
+rooms and up to 12 events. Those cross midnights, leap days and new years, have seconds, and are
+typed with their columns in any order and with copied ones among them. A script converts 201,600
+events in 300 rooms, which takes about half a second and 170 MB.
 
 **Checked at run time:** indexes and arithmetic that aren't proved safe, and that the program reads
 only the two files and writes only the folder that it's given.
