@@ -143,3 +143,35 @@ test "one-way restrictions are listed once each, as the table orders them" with 
     )
   })
 }
+
+const stray_quote =
+  "a quoted cell runs over what looks like another row; check for a stray quote or a ditto mark\n"
+
+test "an event between two stray quotes isn't silently dropped or moved" with scenarios {
+  with_example(() => {
+    write_file("rooms", "room,blocks\nHall,East\nEast,Hall\n")
+    (title_1, contact_1, title_2, contact_2) = each(
+      ("Club", "\"", "Chess", "\""),
+      ("\"", "Ann", "\"", "Bo"),
+      ("\"Talk, Q&A", "Ann", "Vinyl 12\"", "Bo"),
+    )
+    write_file(
+      "events",
+      "id,title,room,start,end,setup,cleanup,contact\n"
+        + "1,{title_1},Hall,2027-03-04 10:00,2027-03-04 11:00,,,{contact_1}\n"
+        + "2,{title_2},East,2027-03-04 11:00,2027-03-04 12:00,15,,{contact_2}\n",
+    )
+    expect run_command("rooms events --out new")
+      == CommandResult { exit_code: 2, stderr: "events:2: {stray_quote}" }
+    expect read_file("new/bookings.csv") is none
+  })
+}
+
+test "a room between two ditto marks isn't silently lost, with its restriction" with scenarios {
+  with_example(() => {
+    write_file("rooms", "room,blocks,floor\nHall,,1\nStudy,,\"\nMakerspace,Study,\"\n")
+    write_file("events", event_header)
+    expect run_command("rooms events")
+      == CommandResult { exit_code: 2, stderr: "rooms:3: {stray_quote}" }
+  })
+}
