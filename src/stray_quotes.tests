@@ -1,0 +1,98 @@
+// The claims count the rows that the CSV library finds. These tests are about the rows that a
+// person typed, which mistyped quotes can run together.
+import random
+import ./old_calendar { read_events, read_rooms }
+import ./sheet { Mistakes }
+
+// Each has a header and five rows, and ends with a copied column and a blank one.
+const typed_rooms = """
+  room,blocks,floor,
+  Hall,,1,
+  Study,,2,
+  Story,Quiet,1,
+  Quiet,story; Study,1,
+  Makerspace,Hall,,
+  """
+
+const typed_events = """
+  id,title,room,start,end,setup,cleanup,contact,
+  1,Talk,Hall,2027-03-04 10:00,2027-03-04 11:00,15,5,Ann,
+  2,Club, hall ,2027-03-04T11:00,2027-03-04T12:00,,,Bo,
+  3,,Story,2027-03-04 11:00:30,2027-03-05 09:00,,30,,
+  4,Chess,Quiet,2027-03-06 10:00,2027-03-06 11:00,5,,Cy,
+  5,Tax help,Study,2027-03-06 10:00,2027-03-06 11:00,,,Di,
+  """
+
+type Slip = ditto | unclosed | unclosed_with_comma | unopened | unopened_with_comma
+
+fn Slip.applied_to(self, cell: Str) -> Text {
+  match self {
+    :ditto => "\""
+    :unclosed => "\"{cell}"
+    :unclosed_with_comma => "\"{cell}, and more"
+    :unopened => "{cell}\""
+    :unopened_with_comma => "{cell}, and more\""
+  }
+}
+
+// Two slips at a time, since one alone isn't CSV. The seed orders the rows and the columns.
+data Typist { seed: u32, first: Slip, second: Slip, uses_crlf: Bool }
+
+// Returns the file with its slips in every two cells of a column, and in two cells of any columns.
+fn Typist.versions_of(self, file: Str) -> List<Text> {
+  var rng = random.new(@seed), rows = file.lines().map(line => line.split(',').list())
+  var columns = List.filled_by(rows[0].size, at => at)
+  rng.shuffle(edit columns)
+  rng.shuffle(edit rows[1..])
+  var versions = List<Text>()
+  for upper in 0..rows.size {
+    for lower in upper + 1..rows.size {
+      for column in columns {
+        for other_column in [column, rng.below(columns.size)] {
+          var typed = rows.map(row => columns.map(at => copy row[at]))
+          typed[upper][column] = @first.applied_to(typed[upper][column])
+          typed[lower][other_column] = @second.applied_to(typed[lower][other_column])
+          versions.push(
+            typed.map(row => row.join(",")).join(if @uses_crlf { "\r\n" } else { "\n" })
+          )
+        }
+      }
+    }
+  }
+
+  versions
+}
+
+test "wherever two quotes are mistyped, no room is lost, since the table is refused" (
+  typist: Typist,
+) {
+  expect read_rooms(typed_rooms).rooms.size == 5
+  for text in typist.versions_of(typed_rooms) { expect read_rooms(text) fails Mistakes { .. } }
+}
+
+test "wherever two quotes are mistyped, no event is lost, since the file is refused" (
+  typist: Typist,
+) {
+  room_table = read_rooms(typed_rooms)
+  expect read_events(typed_events, room_table).bookings.size == 5
+  for text in typist.versions_of(typed_events) {
+    expect read_events(text, room_table) fails Mistakes { .. }
+  }
+}
+
+test "a cell may still have several lines, with any number of commas" {
+  sentence = "pens, paper, glue, tape, card, ink, wool, felt, pins, Hall, string".split(',').list()
+  for before in 0..=sentence.size {
+    for after in 0..=sentence.size {
+      note = "Bring{sentence[..before].join(",")}\nand {sentence[..after].join(",")}"
+      room_table = read_rooms("room,blocks,note\nHall,,\"{note}\"\n")
+      expect room_table.rooms.map(room => room.details) == [[note]]
+      schedule = read_events(
+        "id,title,room,start,end,setup,cleanup,note\n"
+          + "1,\"{note}.\",Hall,2027-03-04 10:00,2027-03-04 11:00,,,\"{note}\"\n",
+        room_table,
+      )
+      expect schedule.bookings.map(booking => booking.event.details) == [[note]]
+    }
+  }
+}
