@@ -25,6 +25,7 @@
 - An event has to end after it starts, and its reserved time has to be within the years 0000 to 9999.
 - A time may have seconds, or a T in place of the space, but no offset or fraction. It's written with a space, and with seconds only if they aren't zero.
 - Blank rows and blank unnamed columns are skipped. A row with more or fewer cells than the header, or a cell under no heading, is a mistake.
+- A quoted cell may have several lines, but it's a mistake if they look like another row, as they do between two ditto marks ("). That takes enough commas for a row, and then a known room and a start in an event's places, or only known rooms, or none, in the place of those that a room blocks. In a room's name, enough commas will do, and so will one in a heading with no row under it. If the cell is meant, take out its line breaks.
 - Copied columns come last, in the order that the file has them, exactly as they were written. Other cells, including ids and titles, lose the spaces at either end.
 - No two columns may have the same name, and a copied column can't have the name of one that the output adds.
 - Mistakes are listed for one file at a time, rooms first, and those in a file's shape come before those in its values. Fixing some may show more.

@@ -38,6 +38,9 @@ other column is copied to the output.
 | | `start`, `end` | The advertised local times, as in `2027-03-04 14:30`. |
 | | `setup`, `cleanup` | Whole minutes before and after. Blank means none. |
 
+Don't use `"` as a ditto mark. CSV takes all that's between two quotes for one cell, so a file is
+refused if a quoted cell seems to have another row inside it.
+
 ## What it writes
 
 The folder has to be new or empty.
@@ -55,13 +58,14 @@ The CSV files are for importing, so cells aren't guarded against a spreadsheet t
 
 **Proved about reading:**
 - If a file is accepted, no row is lost unless it's blank, and each cell goes where its heading says.
+  Noticing rows that stray quotes have turned into one cell is only tested.
 - Each row of the table becomes one room, in order, which blocks exactly the rooms that the row names.
 - Each event's row becomes one booking, in order, with that row's id, title, room, advertised times,
   setup, cleanup and copied cells. No two bookings have the same id.
 - A time is accepted exactly when it shows a real date and time in one of the allowed forms, and
   it's read as the time that it shows.
-- Once a file's header and shape are accepted, its rows are refused only if a room's name, a blocked
-  room, an id, an event's room, a time or a number of minutes breaks a rule.
+- The check of the rows' values refuses them only if a room's name, a blocked room, an id, an event's
+  room, a time or a number of minutes breaks a rule.
 
 **Proved about converting:**
 - Two different rooms share a resource exactly when the table says that they block each other both
@@ -91,8 +95,10 @@ are the same.
 - The report's text, including that it prints all that was found, and the order of the one-way
   restrictions within one row.
 - resources.csv, and that resources are few.
-- That a good header and shape are accepted, that a repeated or reserved heading is refused, and the
-  words and line numbers of mistakes.
+- That a good file gets past the checks of its header, shape and quotes, that a repeated or reserved
+  heading is refused, and the words and line numbers of mistakes.
+- That two stray quotes are noticed, wherever they are. They can be missed if the rows between them
+  have other mistakes too.
 - That the named files are the ones read, that each text is saved under the right name, and the
   exit code that the command ends with.
 - That the folder appears whole or not at all and replaces no file, with simulated crashes, disk

@@ -47,7 +47,19 @@ pub fn read_rooms(bytes: [u8]) -> RoomTable {
   }
 
   file = sheet.parse(bytes, required: ["room", "blocks"], reserved: ["resources"])
+  refuse_hidden_rooms(file)
   room_table_of(file.rows, file.detail_columns)
+}
+
+// A hidden row looks like a room's if all that it blocks are rooms, which may be hidden too. One
+// that's hidden in a room's name always does, since the quotes have spoiled the names to look for.
+fn refuse_hidden_rooms(file: Sheet) {
+  names = file.rows.map(row => row.cells[0]) + file.hidden_rows.map(row => row.cells[0])
+  keys = Set.of(names.map(name => unicode.name_key(name)))
+  file.refuse_hidden_rows(row => {
+    blocked = row.cells[1].split(';').map(name => unicode.name_key(name))
+    row.column == 0 or blocked.all(key => key.is_empty() or keys.has(key))
+  })
 }
 
 // The row's list of blocked rooms has `name` somewhere between its semicolons.
@@ -230,7 +242,14 @@ pub fn read_events(bytes: [u8], room_table: RoomTable) -> Schedule {
     reserved: ["reserved_start", "reserved_end", "resources"],
   )
 
+  file.refuse_hidden_rows(row => looks_like_event(row.cells, room_table))
   Schedule { bookings: book_all(file.rows, room_table), detail_columns: file.detail_columns }
+}
+
+fn looks_like_event(cells: [Text], room_table: RoomTable) -> Bool {
+  cells is [_, _, room, start, ..]
+    and room_table.find(room) is not none
+    and wall_clock.parse(start) is not none
 }
 
 // The cell is nothing but digits, which spell this number. No digits at all spell 0.

@@ -2,6 +2,9 @@
 import csv
 import unicode
 
+const stray_quote =
+  "a quoted cell runs over what looks like another row; check for a stray quote or a ditto mark"
+
 pub data Mistake { line: Size, message: Text }
 
 // All that was found wrong with one file, in order of line.
@@ -13,7 +16,14 @@ pub data Row {
   details: List<Text>,  // one for each other column, as it was written
 }
 
-pub data Sheet { detail_columns: List<Text>, rows: List<Row> }
+// What a quoted cell of several lines would hold if its quotes were slips, such as two ditto marks.
+pub data HiddenRow {
+  line: Size,         // where the row that has the quoted cell starts
+  column: Size?,      // which of the required columns has that cell, if any does
+  cells: List<Text>,  // as in a Row
+}
+
+pub data Sheet { detail_columns: List<Text>, rows: List<Row>, hidden_rows: List<HiddenRow> = [] }
 
 // Where each column is in the file.
 data Layout { required: List<Size>, details: List<Size>, unnamed: List<Size> }
@@ -88,6 +98,12 @@ pub fn parse(bytes: [u8], required: [Str], reserved: [Str]) -> Sheet {
   prove records_in(bytes) == lines.map(row => row.1)
   (header_line, header) = lines.first() else fail one_mistake(1, "the file has no header row")
   layout = find_columns(header_line, header, required, reserved)
+
+  // If a stray quote has taken every row into the header, none is left to show how wide rows are.
+  if lines.size == 1 and header.any(heading => heading.has('\n') and heading.has(',')) {
+    fail one_mistake(header_line, stray_quote)
+  }
+
   var rows = List<Row>(), mistakes = List<Mistake>()
   for done, (line, cells) in lines[1..] {
     invariant if mistakes.is_empty() {
@@ -112,7 +128,45 @@ pub fn parse(bytes: [u8], required: [Str], reserved: [Str]) -> Sheet {
   }
 
   refuse_if_any(mistakes)
-  Sheet { detail_columns: layout.details.map(at => header[at]), rows }
+  Sheet {
+    detail_columns: layout.details.map(at => header[at]),
+    rows,
+    hidden_rows: lines.flat_map(((line, cells)) => rows_hidden_in(line, cells, layout)),
+  }
+}
+
+// Two stray quotes in one column make valid CSV, in which all that's between them is one cell. Its
+// first line is the end of a row, its last is the start of another, and the rest are whole rows.
+fn rows_hidden_in(line: Size, cells: [Text], layout: Layout) -> List<HiddenRow> {
+  var hidden = List<HiddenRow>()
+  for column, cell in cells {
+    (first_line, some(rest)) = cell.cut('\n') else continue
+
+    // Moving the first line to the end makes one whole row of the two parts.
+    rotated = "{rest}{first_line}"
+    for text in rotated.split('\n') {
+      parts = text.split(',').list()
+
+      // Any extra commas are taken to be in the cells that have the stray quotes.
+      extra = parts.size - cells.size
+      if extra < 0 { continue }
+      required = layout.required.map(at => if at <= column { at } else { at + extra })
+      hidden.push(HiddenRow {
+        line,
+        column: layout.required.find(column),
+        cells: required.map(at => copy unicode.trim(parts[at])),
+      })
+    }
+  }
+
+  hidden
+}
+
+// Prose can have line breaks and commas too, so the caller says what one of its rows looks like.
+pub fn Sheet.refuse_hidden_rows(self, looks_like_row: fn(HiddenRow) -> Bool) {
+  var lines = @hidden_rows.filter(looks_like_row).map(row => row.line)
+  lines.dedup()
+  refuse_if_any(lines.map(line => Mistake { line, message: stray_quote }))
 }
 
 fn is_blank(cell: Str) -> Bool { unicode.trim(cell).is_empty() }

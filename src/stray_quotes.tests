@@ -80,6 +80,14 @@ test "wherever two quotes are mistyped, no event is lost, since the file is refu
   }
 }
 
+test "stray quotes are noticed around every row at once, and in rooms' names" {
+  text = each(
+    "room,blocks,\"floor\nHall,,1\nStudy,,\", upstairs",
+    "room,blocks\n\"Makerspace,Hall\nHall\",",
+  )
+  expect read_rooms(text) fails Mistakes { list: [_] }
+}
+
 test "a cell may still have several lines, with any number of commas" {
   sentence = "pens, paper, glue, tape, card, ink, wool, felt, pins, Hall, string".split(',').list()
   for before in 0..=sentence.size {
@@ -95,4 +103,9 @@ test "a cell may still have several lines, with any number of commas" {
       expect schedule.bookings.map(booking => booking.event.details) == [[note]]
     }
   }
+}
+
+test "a heading may still have several lines" {
+  expect read_rooms("room,blocks,\"Seats\n(most)\"\n").detail_columns == ["Seats\n(most)"]
+  expect read_rooms("room,blocks,\"Seats,\nat most\"\nHall,,9\n").rooms.size == 1
 }
