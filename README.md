@@ -84,7 +84,8 @@ The CSV files are for importing, so cells aren't guarded against a spreadsheet t
   booking, in order, with the right value in each column. Two rows name a resource in common exactly
   when their rooms share one.
 - Saving starts only after both files are accepted, and is given just what was read and converted.
-  Nothing else writes a file.
+  Nothing else writes a file. A run with `--out` can't finish without saving.
+- The code that writes the report is given all that was read and found, with or without `--out`.
 - A run that finishes is judged to have nothing to review exactly when nothing was found.
 
 **Where the proofs stop:** they say nothing about a run that panics or runs out of memory. They take

@@ -4,13 +4,36 @@ import file_trees
 import io
 import printf
 import system
+import ./bookings { Booking }
 import ./conversion { Conversion }
 import ./new_system
 import ./old_calendar { RoomTable, Schedule }
 import ./report
+import ./rooms { Room }
 import ./sheet { Mistakes }
 
 const program = "room-conflicts"
+
+// Both files were accepted, and these are all of the rooms and bookings that were read from them.
+spec fn were_read(rooms: [Room], bookings: [Booking]) -> Bool {
+  any old_calendar.read_events(_, known) returned schedule {
+    identical(known.rooms, rooms)
+      and identical(schedule.bookings, bookings)
+      and any old_calendar.read_rooms(_) returned found { identical(found, known) }
+  }
+}
+
+spec fn was_made(converted: Conversion, rooms: [Room], bookings: [Booking]) -> Bool {
+  any conversion.convert(given_rooms, given_bookings) returned made {
+    identical(given_rooms, rooms)
+      and identical(given_bookings, bookings)
+      and identical(made, converted)
+  }
+}
+
+// The harm: a run without --out says that all is well, having looked at only part of the calendar.
+claim before conversion.convert(rooms, bookings) { were_read(rooms, bookings) }
+claim before report.write(rooms, bookings, converted, _) { was_made(converted, rooms, bookings) }
 
 // Nothing is written unless both files were accepted, and then it's all of what was read from them.
 claim never uses files except [io.read, save]
@@ -20,11 +43,7 @@ claim before save(_, room_table, schedule, converted) {
     and (any old_calendar.read_events(_, known) returned found {
       identical(known, room_table) and identical(found, schedule)
     })
-    and any conversion.convert(rooms, bookings) returned made {
-      identical(rooms, room_table.rooms)
-        and identical(bookings, schedule.bookings)
-        and identical(made, converted)
-    }
+    and was_made(converted, room_table.rooms, schedule.bookings)
 }
 
 // Converts a table of clashing rooms into shared resources, and its events into bookings.
@@ -85,6 +104,11 @@ fn run(options: Options) -> Outcome {
     any conversion.convert(_, _) returned made {
       (result.exit_code == 0) == (made.one_way.size + made.findings.size == 0)
     }
+  }
+
+  // A run that finishes says "converted", so it has saved the folder if it was given one.
+  claim if succeeds {
+    result.exit_code <= 1 and (options.out is none or save returned _)
   }
 
   room_table = load(options.rooms, bytes => old_calendar.read_rooms(bytes))
