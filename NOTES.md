@@ -1,10 +1,13 @@
 # Notes
 
 ## Open questions about the spec
-- **What do the old calendar's files and the new system's look like?** The spec names no format. Both sides are CSV, with the columns that README.md gives.
-- **Do setup and cleanup belong to an event or to a room?** They are read from each event. A room has no default.
+- **What do the old calendar's files and the new system's look like?** The spec names no format. Both sides are CSV, with the columns that README.md gives. Any other column is copied without a warning, so rooms that are listed under a heading such as `blocks 2` block nothing.
+- **Do setup and cleanup belong to an event or to a room?** They are read from each event. A room has no default, and a `setup` or `cleanup` column in the room table is only copied, without a warning.
 - **Does a one-way restriction make a clash?** No, since those rooms share nothing. Bookings that overlap across one are listed apart, because the new system won't notice them.
-- **Which time zone?** None. Times are as the library's wall clock shows them, so setup or cleanup that spans a change of the clocks is really an hour longer or shorter.
+- **Which time zone?** None. Times are as the library's wall clock shows them, so setup or cleanup that spans a change of the clocks is really an hour longer or shorter. That can hide a clash: if the clocks go forward at 02:00, 30 minutes of cleanup from 01:45 is taken to end before an event at 03:00.
+- **Should a cell that seems to have a row inside it be refused, or only reported?** It's refused, since it may have swallowed events or rooms. That can also refuse a room's note of several lines, if its commas happen to fall as a row's would.
+- **Will anyone open the output in a spreadsheet?** It's taken to be only for importing, so a title such as `=1+1` is written as it is, and a spreadsheet would run it.
+- **Does the new system limit how many resources there are?** No limit is assumed. The number depends on the table's order: the 15 combinations of four spaces take 4 resources if the single spaces are listed first, and 8 if the whole is.
 
 ## Rules that must always hold
 1. Two rooms share a resource exactly when the old table says they block each other both ways.

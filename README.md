@@ -23,7 +23,7 @@ example/converted/ has what that writes. Part of its report:
 | 0 | Converted, with nothing to review. |
 | 1 | Converted, and the report lists something to review. |
 | 2 | The command line or an input is wrong. Mistakes are listed by file and line, and nothing is written. |
-| 3 | The folder or the report couldn't be written. |
+| 3 | The folder or the report couldn't be written. If only printing failed, the folder is there, and whole. |
 
 ## What it reads
 
@@ -43,7 +43,8 @@ refused if a quoted cell seems to have another row inside it.
 
 ## What it writes
 
-The folder has to be new or empty.
+The folder has to be new or empty, and named by its own name, not as `.` or by a link. An empty one
+is replaced by a new one, so it doesn't keep its group or access list.
 
 | File | Has |
 |-|-|

@@ -22,8 +22,17 @@ head -n 1 "$example/events.csv" > no-events.csv
 expect_exit 3 --out empty "$example/rooms.csv" no-events.csv 2> errors
 diff -r "$example/converted" empty
 
+# A folder has to be given by its own name.
+mkdir unused
+ln -s unused link
+expect_exit 3 --out link "$example/rooms.csv" "$example/events.csv" 2> errors
+expect_exit 3 --out unused/. "$example/rooms.csv" "$example/events.csv" 2> errors
+rmdir unused
+
 # A report that's lost doesn't pass for one that was read.
 if [ -w /dev/full ]; then
   expect_exit 3 "$example/rooms.csv" "$example/events.csv" > /dev/full 2> errors
   grep -q 'the report is incomplete' errors
+  expect_exit 3 "$example/rooms.csv" "$example/events.csv" --out saved > /dev/full 2> errors
+  diff -r "$example/converted" saved
 fi
