@@ -1,13 +1,7 @@
 # Notes
 
 ## Open questions about the spec
-- **What do the old calendar's files and the new system's look like?** The spec names no format. Both sides are CSV, with the columns that README.md gives. Any other column is copied without a warning, so rooms that are listed under a heading such as `blocks 2` block nothing.
-- **Do setup and cleanup belong to an event or to a room?** They are read from each event. A room has no default, and a `setup` or `cleanup` column in the room table is only copied, without a warning.
-- **Does a one-way restriction make a clash?** No, since those rooms share nothing. Bookings that overlap across one are listed apart, because the new system won't notice them.
-- **Which time zone?** None. Times are as the library's wall clock shows them, so setup or cleanup that spans a change of the clocks is really an hour longer or shorter. That can hide a clash: if the clocks go forward at 02:00, 30 minutes of cleanup from 01:45 is taken to end before an event at 03:00.
-- **Should a cell that seems to have a row inside it be refused, or only reported?** It's refused, since it may have swallowed events or rooms. That can also refuse a room's note of several lines, if its commas happen to fall as a row's would.
-- **Will anyone open the output in a spreadsheet?** It's taken to be only for importing, so a title such as `=1+1` is written as it is, and a spreadsheet would run it.
-- **Does the new system limit how many resources there are?** No limit is assumed. The number depends on the table's order: the 15 combinations of four spaces take 4 resources if the single spaces are listed first, and 8 if the whole is.
+None.
 
 ## Rules that must always hold
 1. Two rooms share a resource exactly when the old table says they block each other both ways.
@@ -19,16 +13,20 @@
 7. The output appears whole or not at all, and never replaces a file.
 
 ## Other rules
+- Both the old calendar's files and the new system's are CSV, with the columns that README.md gives. A file needn't end in a line break.
+- The output is for importing, so formulas aren't guarded: a title such as `=1+1` is written as it is.
+- A one-way restriction makes no clash. Bookings that overlap across one are listed apart, because the new system won't notice them.
+- Times are wall-clock times, with no zone. If the clocks go forward at 02:00, 30 minutes of cleanup from 01:45 still ends at 02:15, before an event at 03:00.
 - One booking may start at the very moment that another's reserved time ends.
 - A room always clashes with itself, so listing it among the rooms that it blocks changes nothing.
 - Blocking isn't passed along: the two halves of a hall don't block each other through the hall.
-- Resources are kept few, but aren't always the fewest possible. Their numbers can change when the table does, so import the files of one run together.
+- Resources are kept few, but needn't be the fewest possible. How many there are, and their numbers, can change with the table or the order of its rows, so import the files of one run together.
 - Room names and headings match whatever their case and the spaces around them. The output spells a room as its own row does. Ids are case-sensitive.
 - A room's name can't have a semicolon, and a blocked room needs a row of its own.
 - An event has to end after it starts, and its reserved time has to be within the years 0000 to 9999.
 - A time may have seconds, or a T in place of the space, but no offset or fraction. It's written with a space, and with seconds only if they aren't zero.
 - Blank rows and blank unnamed columns are skipped. A row with more or fewer cells than the header, or a cell under no heading, is a mistake.
-- A quoted cell may have several lines, but it's a mistake if they look like another row, as they do between two ditto marks ("). That takes enough commas for a row, and then a known room and a start in an event's places, or only known rooms, or none, in the place of those that a room blocks. In a room's name, enough commas will do, and so will one in a heading with no row under it. If the cell is meant, take out its line breaks.
+- A quoted cell may have several lines, but it's a mistake if they look like another row, as they do between two ditto marks ("). That takes enough commas for a row, and then a known room and a start in an event's places, or only known rooms, or none, in the place of those that a room blocks. In a room's name, enough commas will do, and so will one in a heading with no row under it. A real note can be refused this way too. If the cell is meant, take out its line breaks.
 - Copied columns come last, in the order that the file has them, exactly as they were written. Other cells, including ids and titles, lose the spaces at either end.
 - No two columns may have the same name, and a copied column can't have the name of one that the output adds.
 - Mistakes are listed for one file at a time, rooms first, and those in a file's shape come before those in its values. Fixing some may show more.
