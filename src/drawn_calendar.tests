@@ -67,6 +67,20 @@ pub table Margin | minutes: Int {
   day            | 1440
 }
 
+// What a room's setup or cleanup cell might hold. It's copied too, so the typist can't vary it.
+pub table RoomMargin | cell: Str | minutes: Int {
+  blank              | ""        | 0
+  spaces             | " \u{a0}" | 0
+  zero               | "0"       | 0
+  minute             | "1"       | 1
+  half               | "30"      | 30
+  padded             | " 045\t"  | 45
+  day                | "1440"    | 1440
+}
+
+// A setup or cleanup column of the room table. It goes after `place` copied columns, or else last.
+pub data MarginColumn { is_in_capitals: Bool, place: CopiedCount, cells: [RoomMargin; room_count] }
+
 // What a title or a copied cell might hold, and how the report shows it.
 pub table Words | text: Str    | shown: Str {
   plain         | "Talk"       | "Talk"
@@ -82,15 +96,13 @@ pub data Entry {
   length: Length,
   start_nudge: Nudge,
   end_nudge: Nudge,
-  setup: Margin,
-  cleanup: Margin,
+  setup: Margin?,  // none is a blank cell
+  cleanup: Margin?,
   title: Words,
 }
 
 pub fn Entry.start(self) -> Int { 900 * @quarter + @start_nudge.seconds }
 pub fn Entry.end(self) -> Int { 900 * @quarter + 60 * @length.minutes + @end_nudge.seconds }
-pub fn Entry.arrival(self) -> Int { @start() - 60 * @setup.minutes }
-pub fn Entry.departure(self) -> Int { @end() + 60 * @cleanup.minutes }
 
 pub type Entries = List<Entry> where it.size <= 12
 pub type CopiedCount = Int where 0 <= it <= 3
@@ -98,6 +110,8 @@ pub type CopiedCount = Int where 0 <= it <= 3
 pub data Calendar {
   days: Days,
   blocks: Grid,
+  room_setup: MarginColumn?,
+  room_cleanup: MarginColumn?,
   entries: Entries,
   copied_room_columns: CopiedCount,
   copied_event_columns: CopiedCount,
@@ -119,9 +133,24 @@ pub fn copied_cells(count: CopiedCount, row: Int) -> List<Text> {
   })
 }
 
+// The room table's other headings, or with a room its other cells, which rooms.csv has to carry.
+pub fn Calendar.room_details(self, room: RoomNumber?) -> List<Text> {
+  count = @copied_room_columns
+  var details = if room is some(row) { copied_cells(count, row) } else { copied_headings(count) }
+  for (name, drawn) in [("setup", @room_setup), ("cleanup", @room_cleanup)] {
+    column = drawn else continue
+    heading: Text = if column.is_in_capitals { " {name.upper_ascii()} " } else { name }
+    cell: Text = if room is some(row) { column.cells[row].cell } else { heading }
+    details.insert(min(column.place, details.size), cell)
+  }
+
+  details
+}
+
 pub fn Calendar.room_file(self, edit typist: Rng) -> Text {
   headings: List<Text> = ["room", "blocks"]
-  var rows: List<List<Text>> = [typed_header(headings, @copied_room_columns, edit typist)]
+  copied = @room_details(none)
+  var rows: List<List<Text>> = [typed_header(headings, copied, edit typist)]
   for a in 0..room_count {
     var listed = List<Text>()
     for b in 0..room_count {
@@ -134,15 +163,16 @@ pub fn Calendar.room_file(self, edit typist: Rng) -> Text {
     }
 
     cells: List<Text> = [padded(room_name(a), edit typist), listed.join(";")]
-    rows.push(cells + copied_cells(@copied_room_columns, a))
+    rows.push(cells + @room_details(a))
   }
 
-  typed_file(rows, @copied_room_columns, edit typist)
+  typed_file(rows, copied.size, edit typist)
 }
 
 pub fn Calendar.event_file(self, edit typist: Rng) -> Text {
   headings: List<Text> = ["id", "title", "room", "start", "end", "setup", "cleanup"]
-  var rows: List<List<Text>> = [typed_header(headings, @copied_event_columns, edit typist)]
+  copied = copied_headings(@copied_event_columns)
+  var rows: List<List<Text>> = [typed_header(headings, copied, edit typist)]
   for row, entry in @entries {
     cells: List<Text> = [
       padded(event_id(row), edit typist),
@@ -156,7 +186,7 @@ pub fn Calendar.event_file(self, edit typist: Rng) -> Text {
     rows.push(cells + copied_cells(@copied_event_columns, row))
   }
 
-  typed_file(rows, @copied_event_columns, edit typist)
+  typed_file(rows, copied.size, edit typist)
 }
 
 fn one_of(choices: [Str], edit typist: Rng) -> Text { choices[typist.below(choices.size)] }
@@ -165,10 +195,10 @@ fn padded(text: Str, edit typist: Rng) -> Text {
   one_of([text, text, " {text}", "\t{text}\u{a0}"], edit typist)
 }
 
-fn typed_header(headings: [Text], copied: CopiedCount, edit typist: Rng) -> List<Text> {
+fn typed_header(headings: [Text], copied: [Text], edit typist: Rng) -> List<Text> {
   headings.map(
     heading => padded(one_of([heading, heading.upper_ascii()], edit typist), edit typist)
-  ) + copied_headings(copied)
+  ) + copied
 }
 
 fn typed_room(room: RoomNumber, edit typist: Rng) -> Text {
@@ -181,14 +211,14 @@ fn typed_time(days: Days, time: Int, edit typist: Rng) -> Text {
   padded("{days.date(time)}{separator}{time_of_day(time)}{zero_seconds}", edit typist)
 }
 
-fn typed_margin(margin: Margin, edit typist: Rng) -> Text {
-  unusual = if margin is :zero { "" } else { "0{margin.minutes}" }
-  padded(one_of(["{margin.minutes}", unusual], edit typist), edit typist)
+fn typed_margin(drawn: Margin?, edit typist: Rng) -> Text {
+  margin = drawn else return padded("", edit typist)
+  padded(one_of(["{margin.minutes}", "0{margin.minutes}"], edit typist), edit typist)
 }
 
 // Each row ends with its copied cells, whose order the output has to keep. The other columns go
 // anywhere among them, as do the blank columns and rows that spreadsheets leave.
-fn typed_file(rows: [List<Text>], copied: CopiedCount, edit typist: Rng) -> Text {
+fn typed_file(rows: [List<Text>], copied: Size, edit typist: Rng) -> Text {
   width = rows[0].size
   var columns = List.filled_by(copied, at => width - copied + at)
   for column in 0..width + typist.below(3) {

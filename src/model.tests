@@ -3,25 +3,49 @@ import csv
 import random
 import server/scenarios { read_file, run_command }
 import ./drawn_calendar {
-  Calendar, Days, Entry, Grid, copied_cells, copied_headings, event_id, room_count, room_name,
-  time_of_day,
+  Calendar, Days, Entry, Grid, Margin, MarginColumn, RoomNumber, copied_cells, copied_headings,
+  event_id, room_count, room_name, time_of_day,
 }
 import ./main
 
-fn is_advertised_at(entry: Entry, time: Int) -> Bool { entry.start() <= time < entry.end() }
+// A number in the event's cell stands. A blank takes its own room's, or none if that gives none.
+fn settled(own: Margin?, column: MarginColumn?, room: RoomNumber) -> Int {
+  match (own, column) {
+    (some(margin), _) => margin.minutes
+    (none, some(given)) => given.cells[room].minutes
+    (none, none) => 0
+  }
+}
 
-fn is_in_room_at(entry: Entry, time: Int) -> Bool { entry.arrival() <= time < entry.departure() }
+// An event with its minutes settled.
+data Stay { entry: Entry, setup: Int, cleanup: Int }
+
+fn stay_of(calendar: Calendar, row: Int) -> Stay {
+  entry = calendar.entries[row]
+  Stay {
+    entry,
+    setup: settled(entry.setup, calendar.room_setup, entry.room),
+    cleanup: settled(entry.cleanup, calendar.room_cleanup, entry.room),
+  }
+}
+
+fn Stay.arrival(self) -> Int { @entry.start() - 60 * @setup }
+fn Stay.departure(self) -> Int { @entry.end() + 60 * @cleanup }
+
+fn is_advertised_at(stay: Stay, time: Int) -> Bool { stay.entry.start() <= time < stay.entry.end() }
+
+fn is_in_room_at(stay: Stay, time: Int) -> Bool { stay.arrival() <= time < stay.departure() }
 
 // Every moment at which either event begins or ends anything, in order.
-fn moments(x: Entry, y: Entry) -> List<Int> {
+fn moments(x: Stay, y: Stay) -> List<Int> {
   [
     x.arrival(),
-    x.start(),
-    x.end(),
+    x.entry.start(),
+    x.entry.end(),
     x.departure(),
     y.arrival(),
-    y.start(),
-    y.end(),
+    y.entry.start(),
+    y.entry.end(),
     y.departure(),
   ].sorted()
 }
@@ -32,10 +56,10 @@ fn during(days: Days, start: Int, end: Int) -> Text {
 }
 
 fn description(calendar: Calendar, row: Int) -> Text {
-  entry = calendar.entries[row]
+  Stay { entry, setup, cleanup } = stay_of(calendar, row)
   "    {event_id(row)} \"{entry.title.shown}\" in {room_name(entry.room)}"
     + ", {during(calendar.days, entry.start(), entry.end())}"
-    + ", setup {entry.setup.minutes} min, cleanup {entry.cleanup.minutes} min\n"
+    + ", setup {setup} min, cleanup {cleanup} min\n"
 }
 
 fn section(heading: Str, items: [Text]) -> Text { "\n{heading}: {items.size}\n{items.join("")}" }
@@ -56,13 +80,14 @@ fn one_way_items(blocks: Grid) -> List<Text> {
 // The report's four lists, word for word and in order.
 fn expected_lists(calendar: Calendar) -> Text {
   Calendar { days, blocks, entries, .. } = calendar
-  arrivals =
-    List.filled_by(entries.size, row => row).sorted_by(row => (entries[row].arrival(), row))
+  stays = List.filled_by(entries.size, row => stay_of(calendar, row))
+  arrivals = List.filled_by(entries.size, row => row).sorted_by(row => (stays[row].arrival(), row))
   var exposed = List<Text>(), seen = List<Text>(), across = List<Text>()
   for rank, earlier in arrivals {
     for later in arrivals[rank + 1..] {
       (i, j) = (min(earlier, later), max(earlier, later))
-      (x, y) = (entries[i], entries[j])
+      (x, y) = (stays[i], stays[j])
+      (a, b) = (x.entry.room, y.entry.room)
       times = moments(x, y)
       met = times.first_where(at => is_in_room_at(x, at) and is_in_room_at(y, at)) else continue
       parted = times.first_where(
@@ -71,10 +96,10 @@ fn expected_lists(calendar: Calendar) -> Text {
       item = "  {event_id(i)} and {event_id(j)} overlap {during(days, met, parted)}\n"
         + description(calendar, i)
         + description(calendar, j)
-      if x.room == y.room or (blocks[x.room][y.room] and blocks[y.room][x.room]) {
+      if a == b or (blocks[a][b] and blocks[b][a]) {
         was_seen = times.any(at => is_advertised_at(x, at) and is_advertised_at(y, at))
         if was_seen { seen.push(item) } else { exposed.push(item) }
-      } else if blocks[x.room][y.room] or blocks[y.room][x.room] {
+      } else if blocks[a][b] or blocks[b][a] {
         across.push(item)
       }
     }
@@ -99,7 +124,7 @@ fn expect_rooms(calendar: Calendar, rooms: [List<Text>], resources: [List<Text>]
   for a, row in rooms {
     listed = resources.filter(resource => resource[1].split(';').has(room_name(a)))
     cells: List<Text> = [room_name(a), listed.map(resource => resource[0]).join(";")]
-    expect row == cells + copied_cells(calendar.copied_room_columns, a)
+    expect row == cells + calendar.room_details(a)
     for b, other in rooms {
       is_shared = row[1].split(';').any(name => name != "" and other[1].split(';').has(name))
       expect is_shared == (a == b or (calendar.blocks[a][b] and calendar.blocks[b][a]))
@@ -127,8 +152,8 @@ fn expect_bookings(calendar: Calendar, rooms: [List<Text>]) {
       room_name(entry.room),
       calendar.days.clock(entry.start()),
       calendar.days.clock(entry.end()),
-      calendar.days.clock(entry.arrival()),
-      calendar.days.clock(entry.departure()),
+      calendar.days.clock(stay_of(calendar, row).arrival()),
+      calendar.days.clock(stay_of(calendar, row).departure()),
       rooms[entry.room][1],
     ]
     expect bookings[row] == cells + copied_cells(calendar.copied_event_columns, row)
@@ -147,11 +172,7 @@ test "the output matches the model" (calendar: Calendar, seed: u32) with scenari
     () => {
       run = run_command("rooms events --out new")
       expect run.stderr == ""
-      rooms = saved_rows(
-        "rooms.csv",
-        ["room", "resources"],
-        copied_headings(calendar.copied_room_columns),
-      )
+      rooms = saved_rows("rooms.csv", ["room", "resources"], calendar.room_details(none))
       resources = saved_rows("resources.csv", ["resource", "rooms"])
       expect_rooms(calendar, rooms, resources)
       expect_bookings(calendar, rooms)
