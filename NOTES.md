@@ -7,7 +7,7 @@ None.
 1. Two rooms share a resource exactly when the old table says they block each other both ways.
 2. No room can be double-booked unnoticed: every room has at least one resource.
 3. Every restriction that runs only one way is reported.
-4. Advertised event times never change, and a booking reserves exactly its event with its setup and cleanup.
+4. Advertised event times never change, and a booking reserves exactly its advertised time, with the setup and cleanup that its own row gives, or its room's where its row is blank.
 5. Bookings that clash once setup and cleanup are included are both reported, and no others are said to clash.
 6. No event is moved or dropped, and no room or blocked room is lost: each row becomes one booking or room, with all that the row says, or else nothing is written.
 7. The output appears whole or not at all, and never replaces a file.
@@ -24,6 +24,8 @@ None.
 - Room names and headings match whatever their case and the spaces around them. The output spells a room as its own row does. Ids are case-sensitive.
 - A room's name can't have a semicolon, and a blocked room needs a row of its own.
 - An event has to end after it starts, and its reserved time has to be within the years 0000 to 9999.
+- Setup and cleanup are settled separately, and only from the event's own room, never from one that it blocks. The report shows the minutes so settled.
+- Bad minutes in the room table are a mistake on that line, even if no event uses the room. Minutes that are only too many for an event's years are a mistake on the event's line.
 - A time may have seconds, or a T in place of the space, but no offset or fraction. It's written with a space, and with seconds only if they aren't zero.
 - Blank rows and blank unnamed columns are skipped. A row with more or fewer cells than the header, or a cell under no heading, is a mistake.
 - A quoted cell may have several lines, but it's a mistake if they look like another row, as they do between two ditto marks ("). That takes enough commas for a row, and then a known room and a start in an event's places, or only known rooms, or none, in the place of those that a room blocks. In a room's name, enough commas will do, and so will one in a heading with no row under it. A real note can be refused this way too. If the cell is meant, take out its line breaks.

@@ -27,16 +27,17 @@ example/converted/ has what that writes. Part of its report:
 
 ## What it reads
 
-Two comma-separated UTF-8 files, each with a header row and all of these columns, in any order. Any
-other column is copied to the output.
+Two comma-separated UTF-8 files, each with a header row and these columns, in any order. Only a
+room's `setup` and `cleanup` may be left out. Any other column is copied to the output.
 
 | File | Column | Holds |
 |-|-|-|
 | rooms | `room` | The room's name. Each room has one row. |
 | | `blocks` | The rooms that it blocks, separated by semicolons. It may be blank. |
+| | `setup`, `cleanup` | Whole minutes for its events that leave theirs blank. Blank means none. Both are copied to rooms.csv too. |
 | events | `id`, `title`, `room` | An id that no other event has, any title, and one room from the table. |
 | | `start`, `end` | The advertised local times, as in `2027-03-04 14:30`. |
-| | `setup`, `cleanup` | Whole minutes before and after. Blank means none. |
+| | `setup`, `cleanup` | Whole minutes before and after. A blank takes the room's. A number stands, even if it's 0 or less than the room's. |
 
 Don't use `"` as a ditto mark. CSV takes all that's between two quotes for one cell, so a file is
 refused if a quoted cell seems to have another row inside it.
@@ -60,9 +61,11 @@ The CSV files are for importing, so cells aren't guarded against a spreadsheet t
 **Proved about reading:**
 - If a file is accepted, no row is lost unless it's blank, and each cell goes where its heading says.
   Noticing rows that stray quotes have turned into one cell is only tested.
-- Each row of the table becomes one room, in order, which blocks exactly the rooms that the row names.
+- Each row of the table becomes one room, in order, which blocks exactly the rooms that the row names,
+  and has the row's setup and cleanup, or none where the cell is blank or the column isn't there.
 - Each event's row becomes one booking, in order, with that row's id, title, room, advertised times,
-  setup, cleanup and copied cells. No two bookings have the same id.
+  setup, cleanup and copied cells. Where its setup or its cleanup is blank, it has that of its own
+  room. No two bookings have the same id.
 - A time is accepted exactly when it shows a real date and time in one of the allowed forms, and
   it's read as the time that it shows.
 - The check of the rows' values refuses them only if a room's name, a blocked room, an id, an event's
@@ -107,9 +110,9 @@ are the same.
   faults and two runs at once.
 
 The command's files and its whole report are compared with a slow model on generated calendars of 5
-rooms and up to 12 events. Those cross midnights, leap days and new years, have seconds, and are
-typed with their columns in any order and with copied ones among them. A script converts 201,600
-events in 300 rooms, which takes about half a second and 170 MB.
+rooms and up to 12 events. Those cross midnights, leap days and new years, have seconds, take minutes
+from rooms and from events, and are typed with their columns in any order and with copied ones among
+them. A script converts 201,600 events in 300 rooms, which takes about half a second and 170 MB.
 
 **Checked at run time:** indexes and arithmetic that aren't proved safe, and that the program reads
 only the two files and writes only the folder that it's given.

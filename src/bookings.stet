@@ -1,8 +1,6 @@
 // Turns an event into a booking, by folding its setup and cleanup into the time that it reserves.
 import ./rooms { RoomId }
-import ./wall_clock { WallTime }
-
-pub type Minutes = Int where it >= 0
+import ./wall_clock { Minutes, WallTime }
 
 // From `start` up to but not including `end`, so one span can begin as another ends.
 pub data Span { start: WallTime, end: WallTime } where start < end

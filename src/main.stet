@@ -48,7 +48,7 @@ claim before save(_, room_table, schedule, converted) {
 
 // Converts a table of clashing rooms into shared resources, and its events into bookings.
 data Options {
-  rooms: cli.File,   // CSV with the columns room and blocks
+  rooms: cli.File,   // CSV with the columns room and blocks, and optionally setup and cleanup
   events: cli.File,  // CSV with the columns id, title, room, start, end, setup and cleanup
   out: cli.File?,    // a new folder for the rooms and bookings; without it, only report
 }

@@ -1,10 +1,10 @@
 // Reads the old calendar's two files. A file with any mistake is refused whole, since a skipped
 // row would be a lost conflict or a lost event.
 import unicode
-import ./bookings { Booking, Event, Minutes, Span, reserve }
+import ./bookings { Booking, Event, Span, reserve }
 import ./rooms { Room, RoomId }
 import ./sheet { Mistake, Row, Sheet, is_sheet_of, records_in }
-import ./wall_clock { WallTime }
+import ./wall_clock { Minutes, WallTime }
 
 pub type RoomTable {
   pub readonly rooms: List<Room>,
@@ -35,7 +35,7 @@ fn mistake(row: Row, message: Str) -> Mistake { Mistake { line: row.line, messag
 pub spec fn RoomTable.is_read_from(self, records: [List<Text>]) -> Bool {
   any file: Sheet {
     is_sheet_of(file, records, ["room", "blocks"])
-      and are_from(@rooms, file.rows)
+      and are_from(@rooms, file.rows, file.detail_columns)
       and block_only_known_rooms(file.rows)
       and @detail_columns == file.detail_columns
   }
@@ -71,11 +71,21 @@ spec fn is_spelling_of(part: Str, name: Str) -> Bool {
   unicode.trim(part) != "" and is_same_name(unicode.trim(part), name)
 }
 
-// Each row is one room, in order, which blocks exactly the rooms that its row names.
-spec fn are_from(rooms: [Room], rows: [Row]) -> Bool {
+// The row has these minutes in the copied column called `name`. With no such column, it has 0.
+spec fn gives_minutes(row: Row, detail_columns: [Text], name: Str, minutes: Int) -> Bool {
+  at = detail_columns.find_where(heading => unicode.name_key(heading) == name)
+    else return minutes == 0
+  row.details.get(at) is some(cell) and says_minutes(unicode.trim(cell), minutes, blank: 0)
+}
+
+// Each row is one room, in order, which has its row's minutes and blocks exactly the rooms that its
+// row names.
+spec fn are_from(rooms: [Room], rows: [Row], detail_columns: [Text]) -> Bool {
   rooms.size == rows.size and every at, room in rooms {
     rows[at].cells.first() == room.name
       and rows[at].details == room.details
+      and gives_minutes(rows[at], detail_columns, "setup", room.setup)
+      and gives_minutes(rows[at], detail_columns, "cleanup", room.cleanup)
       and every other: RoomId {
         room.blocks.has(other)
           == (other < rooms.size and says_it_blocks(rows[at], rooms[other].name))
@@ -102,14 +112,27 @@ spec fn block_only_known_rooms(rows: [Row]) -> Bool {
   }
 }
 
+spec fn has_good_minutes(row: Row, detail_columns: [Text]) -> Bool {
+  (any setup: Minutes { gives_minutes(row, detail_columns, "setup", setup) })
+    and any cleanup: Minutes { gives_minutes(row, detail_columns, "cleanup", cleanup) }
+}
+
 fn room_table_of(rows: [Row], detail_columns: [Text]) -> RoomTable {
-  proved require every row in rows { row.cells.size == 2 }
-  claim if succeeds {
-    are_from(result.rooms, rows) and result.detail_columns == detail_columns
+  proved require every row in rows {
+    row.cells.size == 2 and row.details.size == detail_columns.size
   }
 
-  claim succeeds == (have_good_names(rows) and block_only_known_rooms(rows))
+  claim if succeeds {
+    are_from(result.rooms, rows, detail_columns) and result.detail_columns == detail_columns
+  }
 
+  claim succeeds
+    == (have_good_names(rows)
+      and block_only_known_rooms(rows)
+      and every row in rows { has_good_minutes(row, detail_columns) })
+
+  setup_column = detail_columns.find_where(heading => unicode.name_key(heading) == "setup")
+  cleanup_column = detail_columns.find_where(heading => unicode.name_key(heading) == "cleanup")
   var rooms = List<Room>(), mistakes = List<Mistake>()
 
   // A room can block one that's further down, so all of the names come first.
@@ -122,11 +145,22 @@ fn room_table_of(rows: [Row], detail_columns: [Text]) -> RoomTable {
         and are_looked_up(room.blocks, rows[at].cells[1], ids)
     }
 
+    invariant if mistakes.is_empty() {
+      every at, room in rooms {
+        gives_minutes(rows[at], detail_columns, "setup", room.setup)
+          and gives_minutes(rows[at], detail_columns, "cleanup", room.cleanup)
+      }
+    }
+
     invariant mistakes.is_empty()
-      == (have_good_names(rows) and every at in 0..done { are_known(rows[at].cells[1], ids) })
+      == (have_good_names(rows) and every at in 0..done {
+        are_known(rows[at].cells[1], ids) and has_good_minutes(rows[at], detail_columns)
+      })
 
     blocks = blocked_rooms(row, ids, edit mistakes)
-    rooms.push(Room { name: row.cells[0], blocks, details: row.details })
+    setup = room_minutes(row, "setup", setup_column, edit mistakes)
+    cleanup = room_minutes(row, "cleanup", cleanup_column, edit mistakes)
+    rooms.push(Room { name: row.cells[0], blocks, setup, cleanup, details: row.details })
   }
 
   sheet.refuse_if_any(mistakes)
@@ -210,6 +244,15 @@ fn blocked_rooms(row: Row, ids: Map<Text, RoomId>, edit mistakes: List<Mistake>)
   blocks
 }
 
+// `column` is a position among the row's details, if the table has that column at all.
+fn room_minutes(row: Row, name: Str, column: Size?, edit mistakes: List<Mistake>) -> Minutes {
+  at = column else return 0
+  read_minutes(row, name, unicode.trim(row.details[at]), blank: 0) catch e {
+    mistakes.push(e)
+    0  // The table will be refused.
+  }
+}
+
 // The schedule has one booking for each of the file's records after the header, in order.
 pub spec fn Schedule.is_read_from(self, records: [List<Text>], room_table: RoomTable) -> Bool {
   any file: Sheet {
@@ -252,12 +295,13 @@ fn looks_like_event(cells: [Text], room_table: RoomTable) -> Bool {
     and wall_clock.parse(start) is not none
 }
 
-// The cell is nothing but digits, which spell this number. No digits at all spell 0.
-spec fn says_minutes(cell: Str, minutes: Int) -> Bool {
+// The cell is nothing but digits, which spell this number. An empty one stands for `blank`.
+spec fn says_minutes(cell: Str, minutes: Int, blank: Int) -> Bool {
+  if cell == "" { return minutes == blank }
   cell.bytes.all(byte => '0' <= byte <= '9') and minutes == value_of_digits(cell, 10)
 }
 
-// Every part of the event is what its row says.
+// Every part of the event is what its row says, and minutes that it leaves blank are its room's.
 spec fn is_from(event: Event, row: Row, room_table: RoomTable) -> Bool {
   row.cells is [id, title, room, start, end, setup, cleanup]
     and event.id == id
@@ -265,8 +309,8 @@ spec fn is_from(event: Event, row: Row, room_table: RoomTable) -> Bool {
     and room_table.find(room) == event.room
     and wall_clock.parse(start) == event.advertised.start
     and wall_clock.parse(end) == event.advertised.end
-    and says_minutes(setup, event.setup)
-    and says_minutes(cleanup, event.cleanup)
+    and says_minutes(setup, event.setup, blank: room_table.rooms[event.room].setup)
+    and says_minutes(cleanup, event.cleanup, blank: room_table.rooms[event.room].cleanup)
     and event.details == row.details
 }
 
@@ -360,8 +404,8 @@ fn book(row: Row, room_table: RoomTable) -> Booking {
     title,
     room,
     advertised: Span { start, end },
-    setup: read_minutes(row, "setup", setup_cell),
-    cleanup: read_minutes(row, "cleanup", cleanup_cell),
+    setup: read_minutes(row, "setup", setup_cell, blank: room_table.rooms[room].setup),
+    cleanup: read_minutes(row, "cleanup", cleanup_cell, blank: room_table.rooms[room].cleanup),
     details: row.details,
   }
 
@@ -373,8 +417,8 @@ fn read_time(row: Row, column: Str, cell: Str) -> WallTime {
     else fail mistake(row, "{column} \"{cell}\" isn't a date and time such as 2027-03-04 14:30")
 }
 
-fn read_minutes(row: Row, column: Str, cell: Str) -> Minutes {
-  if cell.is_empty() { return 0 }
+fn read_minutes(row: Row, column: Str, cell: Str, blank: Minutes) -> Minutes {
+  if cell.is_empty() { return blank }
   if cell.parse_digits(10) is some(number) and Minutes.of(number) is some(minutes) {
     return minutes
   }

@@ -67,6 +67,25 @@ test "each event with a mistake is named, in order" {
   ]
 }
 
+test "a room's minutes have the same form as an event's" {
+  bad = each("-5", "+5", "0:30", "1.5", "1 5", "٣", "9223372036854775808")
+  expect mistakes_in("room,cleanup,blocks,setup\nHall,5,,{bad}\nEast,{bad},,{bad}\n") == [
+    "2: setup \"{bad}\" isn't a number of minutes such as 15",
+    "3: setup \"{bad}\" isn't a number of minutes such as 15",
+    "3: cleanup \"{bad}\" isn't a number of minutes such as 15",
+  ]
+}
+
+test "a room's minutes can't take an event that uses them outside the calendar" {
+  room_file = "room,blocks,{each("setup", "cleanup")}\nHall,,9223372036854775807\n"
+  rows = """
+    1,,Hall,2027-03-04 10:00,2027-03-04 11:00,0,0
+    2,,Hall,2027-03-04 10:00,2027-03-04 11:00,,
+    """
+  expect mistakes_in(room_file, rows)
+    == ["3: setup or cleanup reaches outside the years 0000 to 9999"]
+}
+
 // Replaces one byte, or cuts the text off there.
 fn damaged(text: Str, position: u16, new_byte: u8?) -> List<u8> {
   var bytes = copy text.bytes

@@ -1,4 +1,5 @@
 // The old calendar's table of which rooms block which.
+import ./wall_clock { Minutes }
 
 // A room's position in the table.
 pub type RoomId = Size
@@ -6,7 +7,9 @@ pub type RoomId = Size
 pub data Room {
   name: Text,
   blocks: Set<RoomId>,       // the rooms that can't be booked while this one is in use
-  details: List<Text> = [],  // its other cells, which are only carried across
+  setup: Minutes = 0,        // for an event that gives none of its own
+  cleanup: Minutes = 0,      // the same
+  details: List<Text> = [],  // its cells apart from `room` and `blocks`, to be carried across
 }
 
 // `blocker` blocks `blocked`, and `blocked` doesn't block it back.

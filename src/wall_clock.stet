@@ -4,6 +4,8 @@ import time
 // Seconds since 1970-01-01 00:00. The range is the years that four digits can write.
 pub type WallTime = Int where -62_167_219_200 <= it <= 253_402_300_799
 
+pub type Minutes = Int where it >= 0
+
 // The two digits at `at` spell the number.
 spec fn shows_number(text: [u8], at: Int, number: Int) -> Bool {
   0 <= at < text.size - 1 and text[at] == 48 + number / 10 and text[at + 1] == 48 + number % 10

@@ -29,3 +29,12 @@ grep -qx 'Clashes that were already in the advertised times: 0' report
 # Every event is still there, in order, with its id, title, room and advertised times.
 cut -d, -f1-5 events.csv > before
 cut -d, -f1-5 new/bookings.csv | cmp before -
+
+# The bookings and the report are the same if the usual minutes are given by the rooms instead.
+sed -e '1s/$/,setup,cleanup/' -e '/^Hall/s/$/,30,30/' -e '/^[EW]/s/$/,10,30/' rooms.csv > timed-rooms.csv
+sed -e 's/,[13]0,30$/,,/' -e 's/,31,30$/,31,/' events.csv > blank-events.csv
+code=0
+"$PROGRAM" timed-rooms.csv blank-events.csv --out timed > timed-report || code=$?
+[ "$code" = 1 ]
+cmp report timed-report
+cmp new/bookings.csv timed/bookings.csv
