@@ -282,3 +282,51 @@ test "a room's bad minutes are refused, even if no event uses the room" with sce
       }
   })
 }
+
+test "rooms that are listed under `blocks 2` aren't silently left to clash" with scenarios {
+  with_example(() => {
+    rooms = "room,blocks,blocks 2\nHall,East,West\nEast,Hall,\nWest,Stage,Hall\nStage,West,\n"
+    events = event_header
+      + "1,Talk,Hall,2027-03-04 10:00,2027-03-04 11:00,,\n"
+      + "2,Chess,West,2027-03-04 10:00,2027-03-04 12:00,,\n"
+    expect convert_files(rooms, events) == CommandResult {
+      exit_code: 2,
+      stderr: "rooms:1: the column \"blocks 2\" resembles \"blocks\", but wouldn't be read as it;"
+        + " merge or rename it\n",
+    }
+  })
+}
+
+test "minutes under `Clean-up` aren't silently passed over" with scenarios {
+  with_example(() => {
+    expect convert_files(hall_with_minutes.replace("cleanup", "Clean-up"), talk_then_chess)
+      == CommandResult {
+        exit_code: 2,
+        stderr: "rooms:1: the column \"Clean-up\" resembles \"cleanup\", but wouldn't be read as it;"
+          + " merge or rename it\n",
+      }
+  })
+}
+
+test "a heading with other words in it is only copied" with scenarios {
+  with_example(() => {
+    rooms = "room,blocks,setup notes,blocks of seats\nHall,East,30 chairs,4\nEast,Hall,,2\n"
+    printed = """
+      Rooms: 2
+      Resources: 1
+      Bookings: 2
+
+      One-way restrictions, which the new system won't enforce: 0
+
+      Clashes newly exposed by setup and cleanup: 0
+
+      Clashes that were already in the advertised times: 0
+
+      Overlaps across a one-way restriction, which the new system won't notice: 0
+
+      """
+    expect convert_files(rooms, talk_then_chess) == CommandResult { exit_code: 0, stdout: printed }
+    expect read_file("new/rooms.csv")
+      == "room,resources,setup notes,blocks of seats\nHall,R1,30 chairs,4\nEast,R1,,2\n"
+  })
+}
