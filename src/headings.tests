@@ -1,0 +1,93 @@
+// The claims say where each cell goes once its heading is matched. These tests are about headings
+// that a person meant for a column that matters, and that don't quite match it.
+import ./old_calendar { read_events, read_rooms }
+
+type Column = blocks | setup | cleanup
+
+table Mark        | text: Str  | is_space: Bool {
+  space           | " "        | true
+  tab             | "\t"       | true
+  line_break      | "\n"       | true
+  no_break_space  | "\u{a0}"   | true
+  hyphen_minus    | "-"        | false
+  hyphen          | "\u{2010}" | false
+  no_break_hyphen | "\u{2011}" | false
+  underscore      | "_"        | false
+  zero            | "0"        | false
+  two             | "2"        | false
+  nine            | "9"        | false
+}
+
+// A mark goes before the letter at `place`, or at the end if there's no such letter.
+type Place = Int where 0 <= it <= 7
+type Marks = List<(Place, Mark)> where it.size <= 4
+
+data Heading { column: Column, capitals: [Bool; 7], marks: Marks }
+
+fn Heading.typed(self) -> Text {
+  name = @column.name
+  var text = ""
+  for at in 0..=name.size {
+    for (place, mark) in @marks {
+      if min(place, name.size) == at { text.add(mark.text) }
+    }
+
+    letter = name.slice(at, at + 1) else continue
+    text.add(if @capitals[at] { letter.upper_ascii() } else { letter })
+  }
+
+  text
+}
+
+// Like any heading, it matches if it has nothing added but spaces around it.
+fn Heading.matches(self) -> Bool {
+  @marks.all(((place, mark)) => mark.is_space and not (0 < place < @column.name.size))
+}
+
+// The header is on line 2. The one room is called 7, so its cell will do for any of the columns.
+fn table_with(heading: Str, has_blocks: Bool) -> Text {
+  if has_blocks { "\nroom,blocks,\"{heading}\"\n7,,7\n" } else { "\nroom,\"{heading}\"\n7,7\n" }
+}
+
+test "a heading that's meant for a column either takes effect or is refused" (heading: Heading) {
+  typed = heading.typed()
+  if heading.matches() {
+    room = read_rooms(table_with(typed, has_blocks: heading.column is not :blocks)).rooms[0]
+    expect match heading.column {
+      :blocks => room.blocks.has(0)
+      :setup => room.setup == 7
+      :cleanup => room.cleanup == 7
+    }
+
+    return
+  }
+
+  // It's refused and named, even in a table that has no `blocks`.
+  for has_blocks in [true, false] {
+    _ = read_rooms(table_with(typed, has_blocks)) catch e {
+      expect e.list[0].line == 2
+      expect e.list[0].message.contains("\"{typed}\" resembles \"{heading.column.name}\"")
+      continue
+    }
+
+    panic("the column was passed over")
+  }
+}
+
+test "a heading with anything else in it is copied, and has no effect" (heading: Heading) {
+  for other in ["s", " notes", ".", "/", ":", "(", "\u{2013}", "é", "٢"] {
+    for typed in [heading.typed() + other, other + heading.typed()] {
+      room_table = read_rooms(table_with(typed, has_blocks: true))
+      expect room_table.detail_columns == [typed]
+      room = room_table.rooms[0]
+      expect room.blocks.is_empty() and room.setup == 0 and room.cleanup == 0
+    }
+  }
+}
+
+test "no other column is guarded, in the room table or among the events" {
+  room_table = read_rooms("room,blocks,room 2,block,2,-\n")
+  expect room_table.detail_columns == ["room 2", "block", "2", "-"]
+  header = "id,title,room,start,end,setup,cleanup,Set up,cleanup 2,blocks 2\n"
+  expect read_events(header, room_table).detail_columns == ["Set up", "cleanup 2", "blocks 2"]
+}
