@@ -31,6 +31,7 @@ None.
 - A quoted cell may have several lines, but it's a mistake if they look like another row, as they do between two ditto marks ("). That takes enough commas for a row, and then a known room and a start in an event's places, or only known rooms, or none, in the place of those that a room blocks. In a room's name, enough commas will do, and so will one in a heading with no row under it. A real note can be refused this way too. If the cell is meant, take out its line breaks.
 - Copied columns come last, in the order that the file has them, exactly as they were written. Other cells, including ids and titles, lose the spaces at either end.
 - No two columns may have the same name, and a copied column can't have the name of one that the output adds.
+- A heading of the room table that only resembles `blocks`, `setup` or `cleanup` is a mistake on the header's line, which names both. For that rule, a space is any whitespace, even a line break, and a hyphen is `-`, U+2010 or U+2011, but not a dash. The events file's headings have no such check.
 - Mistakes are listed for one file at a time, rooms first, and those in a file's shape come before those in its values. Fixing some may show more.
 - The report lists each pair of bookings once. Each list is in order of a pair's earlier booking, and then of its later one. Bookings are ordered by reserved start, and by row if those tie.
 - It lists each one-way restriction once, in the order that the table has them, and shows control characters as U+FFFD.

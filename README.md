@@ -39,6 +39,11 @@ room's `setup` and `cleanup` may be left out. Any other column is copied to the 
 | | `start`, `end` | The advertised local times, as in `2027-03-04 14:30`. |
 | | `setup`, `cleanup` | Whole minutes before and after. A blank takes the room's. A number stands, even if it's 0 or less than the room's. |
 
+The room table is refused if a heading isn't `blocks`, `setup` or `cleanup`, but would be without its
+spaces, hyphens, underscores and digits 0 to 9, in any case. So `blocks 2`, `Set up` and `clean-up`
+are refused. That's the only check: any other heading, such as `setup notes`, `setup (min)` or a
+misspelled `claenup`, is copied with no effect and no warning.
+
 Don't use `"` as a ditto mark. CSV takes all that's between two quotes for one cell, so a file is
 refused if a quoted cell seems to have another row inside it.
 
@@ -100,8 +105,10 @@ are the same.
 - The report's text, including that it prints all that was found, and the order of the one-way
   restrictions within one row.
 - resources.csv, and that resources are few.
-- That a good file gets past the checks of its header, shape and quotes, that a repeated or reserved
-  heading is refused, and the words and line numbers of mistakes.
+- That a good file gets past the checks of its header, shape and quotes, and the words and line
+  numbers of mistakes.
+- That a heading is refused if it's repeated or reserved, or only resembles `blocks`, `setup` or
+  `cleanup` in the room table.
 - That two stray quotes are noticed, wherever they are. They can be missed if the rows between them
   have other mistakes too.
 - That the named files are the ones read, that each text is saved under the right name, and the

@@ -46,7 +46,9 @@ pub fn read_rooms(bytes: [u8]) -> RoomTable {
     records_in(bytes) is some(records) and result.is_read_from(records)
   }
 
-  file = sheet.parse(bytes, required: ["room", "blocks"], reserved: ["resources"])
+  file = sheet.parse(bytes, required: ["room", "blocks"], reserved: ["resources"], guarded: [
+    "blocks", "setup", "cleanup",
+  ])
   refuse_hidden_rooms(file)
   room_table_of(file.rows, file.detail_columns)
 }

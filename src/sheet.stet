@@ -88,8 +88,9 @@ pub fn records_in(bytes: [u8]) -> List<List<Text>>? {
   records.filter(cells => is_filled(cells))
 }
 
-// The header has to have each of `required`, and none of `reserved`, which the output adds.
-pub fn parse(bytes: [u8], required: [Str], reserved: [Str]) -> Sheet {
+// The header has to have each of `required`, and none of `reserved`, which the output adds. No
+// heading may resemble one of `guarded` without matching it, since its cells would have no effect.
+pub fn parse(bytes: [u8], required: [Str], reserved: [Str], guarded: [Str] = []) -> Sheet {
   claim if succeeds {
     records_in(bytes) is some(records) and is_sheet_of(result, records, required)
   }
@@ -97,7 +98,10 @@ pub fn parse(bytes: [u8], required: [Str], reserved: [Str]) -> Sheet {
   lines = filled_rows(decode(bytes))
   prove records_in(bytes) == lines.map(row => row.1)
   (header_line, header) = lines.first() else fail one_mistake(1, "the file has no header row")
-  layout = find_columns(header_line, header, required, reserved)
+  layout = find_columns(header_line, header, required, reserved, guarded)
+
+  // The layout shows where each required heading is, which spares the prover a long search.
+  prove every at, name in required { unicode.name_key(header[layout.required[at]]) == name }
 
   // If a stray quote has taken every row into the header, none is left to show how wide rows are.
   if lines.size == 1 and header.any(heading => heading.has('\n') and heading.has(',')) {
@@ -220,7 +224,13 @@ spec fn is_layout_of(layout: Layout, header: [Text], required: [Str]) -> Bool {
     }
 }
 
-fn find_columns(line: Size, header: [Text], required: [Str], reserved: [Str]) -> Layout {
+fn find_columns(
+  line: Size,
+  header: [Text],
+  required: [Str],
+  reserved: [Str],
+  guarded: [Str],
+) -> Layout {
   claim if succeeds { is_layout_of(result, header, required) }
 
   var layout = Layout { required: [], details: [], unnamed: [] }
@@ -252,6 +262,12 @@ fn find_columns(line: Size, header: [Text], required: [Str], reserved: [Str]) ->
         line,
         message: "rename the column \"{name}\", since the output has its own",
       })
+    } else if resembled(name, guarded) is some(meant) {
+      mistakes.push(Mistake {
+        line,
+        message: "the column \"{heading}\" resembles \"{meant}\", but wouldn't be read as it;"
+          + " merge or rename it",
+      })
     } else {
       positions[name] = at
       if not required.has(name) { layout.details.push(at) }
@@ -275,4 +291,16 @@ fn find_columns(line: Size, header: [Text], required: [Str], reserved: [Str]) ->
 
   refuse_if_any(mistakes)
   layout
+}
+
+// Which of `names` a heading's key isn't, but would be without its spaces, hyphens, underscores and
+// digits.
+fn resembled(key: Str, names: [Str]) -> Text? {
+  var bare = ""
+  for char in key.chars {
+    is_hyphen = char is '-' | '\u{2010}' | '\u{2011}'
+    if not (char.is_space() or is_hyphen or char is '_' | '0'..='9') { bare.push_char(char) }
+  }
+
+  if bare != key and names.has(bare) { bare } else { none }
 }
