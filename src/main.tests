@@ -330,3 +330,12 @@ test "a heading with other words in it is only copied" with scenarios {
       == "room,resources,setup notes,blocks of seats\nHall,R1,30 chairs,4\nEast,R1,,2\n"
   })
 }
+
+test "`--out .` is refused, and says what to do" with scenarios {
+  with_example(() => {
+    expect run_command("rooms events --out .") == CommandResult {
+      exit_code: 3,
+      stderr: "room-conflicts: can't write .: give a new or empty folder by its own name\n",
+    }
+  })
+}

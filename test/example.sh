@@ -26,6 +26,7 @@ diff -r "$example/converted" empty
 mkdir unused
 ln -s unused link
 expect_exit 3 --out link "$example/rooms.csv" "$example/events.csv" 2> errors
+grep -q 'give a new or empty folder by its own name' errors
 expect_exit 3 --out unused/. "$example/rooms.csv" "$example/events.csv" 2> errors
 rmdir unused
 
