@@ -35,4 +35,5 @@ None.
 - Mistakes are listed for one file at a time, rooms first, and those in a file's shape come before those in its values. Fixing some may show more.
 - The report lists each pair of bookings once. Each list is in order of a pair's earlier booking, and then of its later one. Bookings are ordered by reserved start, and by row if those tie.
 - It lists each one-way restriction once, in the order that the table has them, and shows control characters as U+FFFD.
+- `--out` refuses a path that ends in `.` or `..`, or is a link to a folder, whether or not the folder is empty. It exits with 3, and says to "give a new or empty folder by its own name". A link may be on the way to the folder, and `NAME/./` will do for `NAME`.
 - The folder's parent has to exist. A run that's killed may leave a hidden `.partial-tree-of-NAME` there, which the next run removes.

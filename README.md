@@ -113,6 +113,7 @@ are the same.
   have other mistakes too.
 - That the named files are the ones read, that each text is saved under the right name, and the
   exit code that the command ends with.
+- That `--out` refuses `.` and a link to a folder, and what it says.
 - That the folder appears whole or not at all and replaces no file, with simulated crashes, disk
   faults and two runs at once.
 

@@ -1,5 +1,6 @@
 // The command: it reads the old calendar's files, saves their conversion, and reports on it.
 import cli
+import file_details
 import file_trees
 import io
 import printf
@@ -81,7 +82,7 @@ fn load<T: Owned>(file: cli.File, parse: fn([u8]) -> T fails Mistakes) -> T {
 }
 
 // The folder appears whole or not at all, so rooms from one run never meet bookings from another.
-fn save(folder: Path, room_table: RoomTable, schedule: Schedule, converted: Conversion) {
+fn save(folder: cli.File, room_table: RoomTable, schedule: Schedule, converted: Conversion) {
   rooms = room_table.rooms
   plan = converted.plan
   options = system.TreeOptions {
@@ -90,12 +91,36 @@ fn save(folder: Path, room_table: RoomTable, schedule: Schedule, converted: Conv
     allow_empty_target: true,
   }
 
-  file_trees.save_tree_with(folder, options, tree => {
+  file_trees.save_tree_with(folder.path(), options, tree => {
     tree.add_file("resources.csv", fill: add => add(new_system.resources_file(rooms, plan)))
     tree.add_file("rooms.csv", fill: add => add(new_system.rooms_file(room_table, plan)))
     tree.add_file("bookings.csv", fill: add => add(new_system.bookings_file(schedule, rooms, plan)))
     tree.add_file("report.txt", fill: add => report.write(rooms, schedule.bookings, converted, add))
-  })
+  }) catch e {
+    reason = if is_named_indirectly(folder) {
+      "give a new or empty folder by its own name"
+    } else if e.code == "exists" {
+      "it's already there; name a new or empty folder"
+    } else {
+      "{e}"
+    }
+
+    fail Stop {
+      outcome: :output_failed,
+      lines: ["{program}: can't write {folder.text()}: {reason}"],
+    }
+  }
+}
+
+// Whether it ends in `.` or `..`, or is a link to a folder. A new folder can't take such a name.
+fn is_named_indirectly(folder: cli.File) -> Bool {
+  last_name = folder.text().split('/').list().last_where(name => not name.is_empty())
+  if last_name is some("." | "..") { return true }
+
+  // If the path can't be looked at, the save's own error is the one to report.
+  itself = file_details.metadata(folder.path(), follow: false) catch _ { return false }
+  target = file_details.metadata(folder.path(), follow: true) catch _ { return false }
+  itself?.kind == :link and target?.kind == :folder
 }
 
 fn run(options: Options) -> Outcome {
@@ -114,20 +139,7 @@ fn run(options: Options) -> Outcome {
   room_table = load(options.rooms, bytes => old_calendar.read_rooms(bytes))
   schedule = load(options.events, bytes => old_calendar.read_events(bytes, room_table))
   converted = conversion.convert(room_table.rooms, schedule.bookings)
-  if options.out is some(folder) {
-    save(folder.path(), room_table, schedule, converted) catch e {
-      reason = if e.code == "exists" {
-        "it's already there; name a new or empty folder"
-      } else {
-        "{e}"
-      }
-
-      fail Stop {
-        outcome: :output_failed,
-        lines: ["{program}: can't write {folder.text()}: {reason}"],
-      }
-    }
-  }
+  if options.out is some(folder) { save(folder, room_table, schedule, converted) }
 
   io.with_stdout(add => report.write(room_table.rooms, schedule.bookings, converted, add)) catch e {
     fail Stop {

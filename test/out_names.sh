@@ -33,20 +33,23 @@ before=$(ls -AR)
 
 for folder in empty full; do
   for end in '' / // /. /./ /..; do
-    for name in $folder-link ./$folder-link "$PWD/$folder-link" $folder-chain $folder/.; do
+    for name in $folder-link ./$folder-link "$PWD/$folder-link" $folder-chain; do
       expect_refused "$name$end" "$own_name"
     done
     (cd $folder && expect_refused ".$end" "$own_name")
   done
+  for end in /. /./. /./..; do expect_refused $folder$end "$own_name"; done
 done
+for end in /./ /.// /././; do expect_refused full$end "$own_name"; done
 
 # Where the way of naming it isn't the trouble, the message says what is.
 for name in full full/ ./full full/file file-link broken-link; do expect_refused $name "$taken"; done
 expect_refused missing/new 'no such file or folder'
 [ "$(ls -AR)" = "$before" ]
 
-# A name may have dots, and a link may be on the way to it.
-for name in empty/ new. .new ... full-link/new; do
+# A name may have dots, and a link may be on the way to it. Stet takes a final /./ for a slash.
+mkdir a b c
+for name in empty/ a/./ b/.// c/././ new. .new ... full-link/new; do
   expect_said $name 'exit 1'
   diff -r "$example/converted" $name
 done
