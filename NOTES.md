@@ -9,8 +9,11 @@ None.
 3. Every restriction that runs only one way is reported.
 4. Advertised event times never change, and a booking reserves exactly its advertised time, with the setup and cleanup that its own row gives, or its room's where its row is blank.
 5. Bookings that clash once setup and cleanup are included are both reported, and no others are said to clash.
-6. No event is moved or dropped, and no room or blocked room is lost: each row becomes one booking or room, with all that the row says, or else nothing is written.
+6. No event is moved or dropped, and no room or blocked room is lost: each row becomes one room, one booking or a series' bookings, with all that the row says, or else nothing is written.
 7. The output appears whole or not at all, and never replaces a file.
+8. A series becomes exactly one booking for each of its dates that isn't excepted, each with the advertised time of day and length, and no two bookings share an id.
+9. The report names exactly the pairs, each once and in the same list, that it would if every booking were typed as its own row.
+10. Series change nothing for an events file with no heading that is or resembles `repeat`, `until` or `except`.
 
 ## Other rules
 - Both the old calendar's files and the new system's are CSV, with the columns that README.md gives. A file needn't end in a line break.
@@ -23,7 +26,11 @@ None.
 - Resources are kept few, but needn't be the fewest possible. How many there are, and their numbers, can change with the table or the order of its rows, so import the files of one run together.
 - Room names and headings match whatever their case and the spaces around them. The output spells a room as its own row does. Ids are case-sensitive.
 - A room's name can't have a semicolon, and a blocked room needs a row of its own.
-- An event has to end after it starts, and its reserved time has to be within the years 0000 to 9999.
+- An event has to end after it starts, and its reserved time has to be within the years 0000 to 9999. A series' excepted dates aren't held to that, even its first.
+- In `every N weeks`, N may have leading zeros, and the word is `weeks` even for 1.
+- `until` and the entries of `except` are dates alone, with no time. A date that fits `repeat`, but is before the start or after `until`, isn't a date of the series, so it's a mistake in `except`.
+- On a row that doesn't repeat, anything but spaces in `until` or `except` is a mistake, even a lone semicolon.
+- A series with only one date still has that date in its id. A single event may be called `S1@2027-03-04` if S1 has no booking on that date, as when it's excepted. The report doesn't gather it with S1.
 - Setup and cleanup are settled separately, and only from the event's own room, never from one that it blocks. The report shows the minutes so settled.
 - Bad minutes in the room table are a mistake on that line, even if no event uses the room. Minutes that are only too many for an event's years are a mistake on the event's line.
 - A time may have seconds, or a T in place of the space, but no offset or fraction. It's written with a space, and with seconds only if they aren't zero.
@@ -31,9 +38,9 @@ None.
 - A quoted cell may have several lines, but it's a mistake if they look like another row, as they do between two ditto marks ("). That takes enough commas for a row, and then a known room and a start in an event's places, or only known rooms, or none, in the place of those that a room blocks. In a room's name, enough commas will do, and so will one in a heading with no row under it. A real note can be refused this way too. If the cell is meant, take out its line breaks.
 - Copied columns come last, in the order that the file has them, exactly as they were written. Other cells, including ids and titles, lose the spaces at either end.
 - No two columns may have the same name, and a copied column can't have the name of one that the output adds.
-- A heading of the room table that only resembles `blocks`, `setup` or `cleanup` is a mistake on the header's line, which names both. For that rule, a space is any whitespace, even a line break, and a hyphen is `-`, U+2010 or U+2011, but not a dash. The events file's headings have no such check.
+- A heading of the room table that only resembles `blocks`, `setup` or `cleanup` is a mistake on the header's line, which names both. For that rule, a space is any whitespace, even a line break, and a hyphen is `-`, U+2010 or U+2011, but not a dash. The events file has the same check for `repeat`, `until` and `except`, and for no others.
 - Mistakes are listed for one file at a time, rooms first, and those in a file's shape come before those in its values. Fixing some may show more.
-- The report lists each pair of bookings once. Each list is in order of a pair's earlier booking, and then of its later one. Bookings are ordered by reserved start, and by row if those tie.
+- The report lists each pair of bookings once. Within a list, the pairs from the same two rows, or from the same one, are a group, which stands where its first pair would. Pairs are in order of their earlier booking, and then of their later one. Bookings are ordered by reserved start, and by their place in bookings.csv if those tie.
 - It lists each one-way restriction once, in the order that the table has them, and shows control characters as U+FFFD.
 - `--out` refuses a path that ends in `.` or `..`, or is a link to a folder, whether or not the folder is empty. It exits with 3, and says to "give a new or empty folder by its own name". A link may be on the way to the folder, and `NAME/./` will do for `NAME`.
 - The folder's parent has to exist. A run that's killed may leave a hidden `.partial-tree-of-NAME` there, which the next run removes.
