@@ -34,7 +34,7 @@ fn mistake(row: Row, message: Str) -> Mistake { Mistake { line: row.line, messag
 // The table has all that the file's records say, and nothing else.
 pub spec fn RoomTable.is_read_from(self, records: [List<Text>]) -> Bool {
   any file: Sheet {
-    is_sheet_of(file, records, ["room", "blocks"])
+    is_sheet_of(file, records, ["room", "blocks"], optional: [])
       and are_from(@rooms, file.rows, file.detail_columns)
       and block_only_known_rooms(file.rows)
       and @detail_columns == file.detail_columns
@@ -46,7 +46,7 @@ pub fn read_rooms(bytes: [u8]) -> RoomTable {
     records_in(bytes) is some(records) and result.is_read_from(records)
   }
 
-  file = sheet.parse(bytes, required: ["room", "blocks"], reserved: ["resources"], guarded: [
+  file = sheet.parse(bytes, known: ["room", "blocks"], reserved: ["resources"], guarded: [
     "blocks", "setup", "cleanup",
   ])
   refuse_hidden_rooms(file)
@@ -258,7 +258,12 @@ fn room_minutes(row: Row, name: Str, column: Size?, edit mistakes: List<Mistake>
 // The schedule has one booking for each of the file's records after the header, in order.
 pub spec fn Schedule.is_read_from(self, records: [List<Text>], room_table: RoomTable) -> Bool {
   any file: Sheet {
-    is_sheet_of(file, records, ["id", "title", "room", "start", "end", "setup", "cleanup"])
+    is_sheet_of(
+      file,
+      records,
+      ["id", "title", "room", "start", "end", "setup", "cleanup"],
+      optional: [],
+    )
       and are_booked_from(@bookings, file.rows, room_table)
       and @detail_columns == file.detail_columns
   }
@@ -283,7 +288,7 @@ pub fn read_events(bytes: [u8], room_table: RoomTable) -> Schedule {
   // Setup and cleanup are required, or a misspelled heading would silently lose them.
   file = sheet.parse(
     bytes,
-    required: ["id", "title", "room", "start", "end", "setup", "cleanup"],
+    known: ["id", "title", "room", "start", "end", "setup", "cleanup"],
     reserved: ["reserved_start", "reserved_end", "resources"],
   )
 

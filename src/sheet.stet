@@ -12,21 +12,21 @@ pub data Mistakes { list: List<Mistake> }
 
 pub data Row {
   line: Size,
-  cells: List<Text>,    // one for each required column, in that order, without spaces at either end
+  cells: List<Text>,    // one for each known column, in that order, without spaces at either end
   details: List<Text>,  // one for each other column, as it was written
 }
 
 // What a quoted cell of several lines would hold if its quotes were slips, such as two ditto marks.
 pub data HiddenRow {
   line: Size,         // where the row that has the quoted cell starts
-  column: Size?,      // which of the required columns has that cell, if any does
+  column: Size?,      // which of the known columns has that cell, if any does
   cells: List<Text>,  // as in a Row
 }
 
 pub data Sheet { detail_columns: List<Text>, rows: List<Row>, hidden_rows: List<HiddenRow> = [] }
 
-// Where each column is in the file.
-data Layout { required: List<Size>, details: List<Size>, unnamed: List<Size> }
+// Where each column is in the file. An optional one that's missing is nowhere.
+data Layout { known: List<Size?>, details: List<Size>, unnamed: List<Size> }
 
 pub fn refuse_if_any(mistakes: [Mistake]) {
   claim fails == not mistakes.is_empty()
@@ -43,43 +43,52 @@ fn one_mistake(line: Size, message: Str) -> Mistakes {
 // This is the claims' own test, which is kept apart from `is_blank` so that it can check that.
 fn is_filled(cells: [Text]) -> Bool { cells.any(cell => unicode.trim(cell) != "") }
 
-// The positions of the columns that have a name, but aren't required.
-spec fn copied_columns(header: [Text], required: [Str]) -> [Int] {
-  range_list(0, header.size).filter(at => is_copied(header[at], required))
+// The positions of the columns that have a name, but aren't known.
+spec fn copied_columns(header: [Text], known: [Str]) -> [Int] {
+  range_list(0, header.size).filter(at => is_copied(header[at], known))
 }
 
-spec fn is_copied(heading: Str, required: [Str]) -> Bool {
-  unicode.name_key(heading) != "" and not required.has(unicode.name_key(heading))
+spec fn is_copied(heading: Str, known: [Str]) -> Bool {
+  unicode.name_key(heading) != "" and not known.has(unicode.name_key(heading))
 }
 
-spec fn are_copies(details: [Text], cells: [Text], header: [Text], required: [Str]) -> Bool {
-  columns = copied_columns(header, required)
+spec fn are_copies(details: [Text], cells: [Text], header: [Text], known: [Str]) -> Bool {
+  columns = copied_columns(header, known)
   details.size == columns.size and every at, column in columns { cells.get(column) == details[at] }
 }
 
-// Each of `cells` is in the row, where its heading says, unless it's blank and has no heading.
-spec fn is_row_of(row: Row, cells: [Text], header: [Text], required: [Str]) -> Bool {
+spec fn has_column(header: [Text], name: Str) -> Bool {
+  any heading in header { unicode.name_key(heading) == name }
+}
+
+// Each of `cells` is in the row, where its heading says, unless it's blank and has no heading. A
+// column that's missing is blank.
+spec fn is_row_of(row: Row, cells: [Text], header: [Text], known: [Str]) -> Bool {
   cells.size == header.size
-    and row.cells.size == required.size
-    and are_copies(row.details, cells, header, required)
+    and row.cells.size == known.size
+    and are_copies(row.details, cells, header, known)
+    and (every at, name in known { has_column(header, name) or row.cells[at] == "" })
     and every column, heading in header {
       name = unicode.name_key(heading)
       cell = unicode.trim(cells[column])
-      (name != "" or cell == "") and every at in 0..required.size {
-        if required[at] == name { row.cells[at] == cell }
+      (name != "" or cell == "") and every at in 0..known.size {
+        if known[at] == name { row.cells[at] == cell }
       }
     }
 }
 
 // The first of `records` is a header with each required column, and each of the rest is one row.
-pub spec fn is_sheet_of(sheet: Sheet, records: [List<Text>], required: [Str]) -> Bool {
+pub spec fn is_sheet_of(
+  sheet: Sheet,
+  records: [List<Text>],
+  known: [Str],
+  optional: [Str],
+) -> Bool {
   records.first() is some(header)
-    and (every name in required {
-      any heading in header { unicode.name_key(heading) == name }
-    })
-    and are_copies(sheet.detail_columns, header, header, required)
+    and (every name in known { has_column(header, name) or optional.has(name) })
+    and are_copies(sheet.detail_columns, header, header, known)
     and sheet.rows.size == records.size - 1
-    and every at, row in sheet.rows { is_row_of(row, records[at + 1], header, required) }
+    and every at, row in sheet.rows { is_row_of(row, records[at + 1], header, known) }
 }
 
 // What the CSV library finds in a file, apart from its blank rows. Only claims call this.
@@ -88,20 +97,33 @@ pub fn records_in(bytes: [u8]) -> List<List<Text>>? {
   records.filter(cells => is_filled(cells))
 }
 
-// The header has to have each of `required`, and none of `reserved`, which the output adds. No
-// heading may resemble one of `guarded` without matching it, since its cells would have no effect.
-pub fn parse(bytes: [u8], required: [Str], reserved: [Str], guarded: [Str] = []) -> Sheet {
+// The header has to have each of `known` that isn't also `optional`, and none of `reserved`, which
+// the output adds. No heading may resemble one of `guarded` without matching it, since its cells
+// would have no effect.
+pub fn parse(
+  bytes: [u8],
+  known: [Str],
+  reserved: [Str],
+  guarded: [Str] = [],
+  optional: [Str] = [],
+) -> Sheet {
   claim if succeeds {
-    records_in(bytes) is some(records) and is_sheet_of(result, records, required)
+    records_in(bytes) is some(records) and is_sheet_of(result, records, known, optional)
   }
 
   lines = filled_rows(decode(bytes))
   prove records_in(bytes) == lines.map(row => row.1)
   (header_line, header) = lines.first() else fail one_mistake(1, "the file has no header row")
-  layout = find_columns(header_line, header, required, reserved, guarded)
+  layout = find_columns(header_line, header, known, reserved, guarded, optional)
 
-  // The layout shows where each required heading is, which spares the prover a long search.
-  prove every at, name in required { unicode.name_key(header[layout.required[at]]) == name }
+  // The layout shows where each known heading is, which spares the prover a long search.
+  prove every at, name in known {
+    if layout.known[at] is some(column) {
+      unicode.name_key(header[column]) == name
+    } else {
+      optional.has(name)
+    }
+  }
 
   // If a stray quote has taken every row into the header, none is left to show how wide rows are.
   if lines.size == 1 and header.any(heading => heading.has('\n') and heading.has(',')) {
@@ -111,8 +133,7 @@ pub fn parse(bytes: [u8], required: [Str], reserved: [Str], guarded: [Str] = [])
   var rows = List<Row>(), mistakes = List<Mistake>()
   for done, (line, cells) in lines[1..] {
     invariant if mistakes.is_empty() {
-      rows.size == done
-        and every at, row in rows { is_row_of(row, lines[at + 1].1, header, required) }
+      rows.size == done and every at, row in rows { is_row_of(row, lines[at + 1].1, header, known) }
     }
 
     if cells.size != header.size {
@@ -125,7 +146,7 @@ pub fn parse(bytes: [u8], required: [Str], reserved: [Str], guarded: [Str] = [])
     } else {
       rows.push(Row {
         line,
-        cells: layout.required.map(at => copy unicode.trim(cells[at])),
+        cells: layout.known.map(place => place.map(at => copy unicode.trim(cells[at])) else ""),
         details: layout.details.map(at => cells[at]),
       })
     }
@@ -154,11 +175,11 @@ fn rows_hidden_in(line: Size, cells: [Text], layout: Layout) -> List<HiddenRow> 
       // Any extra commas are taken to be in the cells that have the stray quotes.
       extra = parts.size - cells.size
       if extra < 0 { continue }
-      required = layout.required.map(at => if at <= column { at } else { at + extra })
+      known = layout.known.map(place => place.map(at => if at <= column { at } else { at + extra }))
       hidden.push(HiddenRow {
         line,
-        column: layout.required.find(column),
-        cells: required.map(at => copy unicode.trim(parts[at])),
+        column: layout.known.find(column),
+        cells: known.map(place => place.map(at => copy unicode.trim(parts[at])) else ""),
       })
     }
   }
@@ -212,28 +233,30 @@ fn filled_rows(text: Str) -> List<(Size, List<Text>)> {
   }
 }
 
-spec fn is_layout_of(layout: Layout, header: [Text], required: [Str]) -> Bool {
-  layout.details.map(at => Int(at)) == copied_columns(header, required)
-    and layout.required.size == required.size
-    and (every column in layout.required { column < header.size })
+spec fn is_layout_of(layout: Layout, header: [Text], known: [Str], optional: [Str]) -> Bool {
+  layout.details.map(at => Int(at)) == copied_columns(header, known)
+    and layout.known.size == known.size
+    and (every at, place in layout.known {
+      if place is some(column) { column < header.size } else { optional.has(known[at]) }
+    })
     and every column, heading in header {
       name = unicode.name_key(heading)
-      (name != "" or layout.unnamed.has(column)) and every at in 0..required.size {
-        (required[at] == name) == (layout.required[at] == column)
-      }
+      (name != "" or layout.unnamed.has(column))
+        and every at in 0..known.size { (known[at] == name) == (layout.known[at] == column) }
     }
 }
 
 fn find_columns(
   line: Size,
   header: [Text],
-  required: [Str],
+  known: [Str],
   reserved: [Str],
   guarded: [Str],
+  optional: [Str],
 ) -> Layout {
-  claim if succeeds { is_layout_of(result, header, required) }
+  claim if succeeds { is_layout_of(result, header, known, optional) }
 
-  var layout = Layout { required: [], details: [], unnamed: [] }
+  var layout = Layout { known: [], details: [], unnamed: [] }
   var positions = Map<Text, Size>(), mistakes = List<Mistake>()
   for at, heading in header {
     invariant every key, column in positions {
@@ -242,7 +265,7 @@ fn find_columns(
 
     invariant if mistakes.is_empty() {
       layout.details.map(column => Int(column))
-        == range_list(0, at).filter(column => is_copied(header[column], required))
+        == range_list(0, at).filter(column => is_copied(header[column], known))
     }
 
     invariant if mistakes.is_empty() {
@@ -270,20 +293,21 @@ fn find_columns(
       })
     } else {
       positions[name] = at
-      if not required.has(name) { layout.details.push(at) }
+      if not known.has(name) { layout.details.push(at) }
     }
   }
 
   spec was_clean = mistakes.is_empty()
-  for done, name in required {
+  for done, name in known {
     invariant if mistakes.is_empty() {
-      was_clean
-        and layout.required.size == done
-        and every at in 0..done { positions.get(required[at]) == layout.required[at] }
+      was_clean and layout.known.size == done and every at in 0..done {
+        positions.get(known[at]) == layout.known[at]
+          and (positions.has(known[at]) or optional.has(known[at]))
+      }
     }
 
-    if positions.get(name) is some(at) {
-      layout.required.push(at)
+    if positions.has(name) or optional.has(name) {
+      layout.known.push(positions.get(name))
     } else {
       mistakes.push(Mistake { line, message: "there's no column called \"{name}\"" })
     }

@@ -14,6 +14,15 @@ test "a spreadsheet's export is read, whatever the order and case of its columns
   }
 }
 
+test "an optional column isn't copied, and is blank if it's missing" {
+  expect parse(" C ,note,a\n 3 , x ,1\n", ["a", "b", "c"], [], optional: ["b", "c"]) == Sheet {
+    detail_columns: ["note"],
+    rows: [Row { line: 2, cells: ["1", "", "3"], details: [" x "] }],
+  }
+
+  expect parse("b\n", ["a", "b"], [], optional: ["b"]) fails Mistakes { list: [_] }
+}
+
 test "each mistake in the header is named" {
   expect mistakes_in("a,A,Sum\n") == [
     `1: two columns are called "a"`,
