@@ -1,0 +1,98 @@
+// Reads a series' `repeat`, `until` and `except` cells, to find the dates that it's booked on.
+import time { Date, DayNumber }
+import unicode
+import ./repeats { are_rising, count_due, is_due, max_dates }
+
+pub data Cells { repeat: Text, until: Text, exceptions: Text }
+
+pub data Problem { message: Text }
+
+spec fn is_spelling_of(text: Str, day: Int) -> Bool {
+  time.parsed_date(text) is some(date) and time.epoch_day(date) == day
+}
+
+// The day is a date of the series that starts on `first`, whether or not it's excepted.
+spec fn Cells.has_date(self, first: Int, day: Int) -> Bool {
+  repeats.parse(@repeat) is some(repeat)
+    and time.parsed_date(@until) is some(until)
+    and first <= day <= time.epoch_day(until)
+    and is_due(repeat, first, day)
+}
+
+spec fn lists(cell: Str, day: Int) -> Bool {
+  any part in cell.split(';').list() { is_spelling_of(unicode.trim(part), day) }
+}
+
+pub spec fn Cells.keeps(self, first: Int, day: Int) -> Bool {
+  @has_date(first, day) and not lists(@exceptions, day)
+}
+
+pub spec fn Cells.are_valid(self, first: Int) -> Bool {
+  repeats.parse(@repeat) is some(repeat)
+    and time.parsed_date(@until) is some(until)
+    and @has_date(first, first)
+    and count_due(repeat, first, time.epoch_day(until)) <= 2000
+    and (every part in @exceptions.split(';').list() {
+      unicode.trim(part) == "" or any day: DayNumber {
+        is_spelling_of(unicode.trim(part), day) and @has_date(first, day)
+      }
+    })
+    and any day: DayNumber { @keeps(first, day) }
+}
+
+// The dates that aren't excepted, in order.
+pub fn Cells.remaining_dates(self, first: DayNumber) -> List<DayNumber> {
+  claim succeeds == @are_valid(first)
+  claim if succeeds {
+    not result.is_empty()
+      and are_rising(result)
+      and every day: DayNumber { result.has(day) == @keeps(first, day) }
+  }
+
+  repeat = repeats.parse(@repeat) else fail Problem {
+    message: "repeat \"{@repeat}\" isn't daily, weekly, every N weeks (from 1 to 52), monthly"
+      + " or a day such as last Friday",
+  }
+
+  start = Date.from_day_number(first)
+  if not repeat.falls_on(first, first) {
+    fail Problem { message: "the start, {start}, isn't the {@repeat} of its month" }
+  }
+
+  until = Date.parse(@until)
+    else fail Problem { message: "until \"{@until}\" isn't a date such as 2027-06-24" }
+  if until.day_number() < first {
+    fail Problem { message: "until {until} is before the first date, {start}" }
+  }
+
+  days = repeat.dates(first, until.day_number())
+    else fail Problem { message: "the series has more than {max_dates.with_commas()} dates" }
+  excepted = read_exceptions(@exceptions, days)
+  remaining = days.filter(day => not excepted.has(day))
+  if remaining.is_empty() {
+    fail Problem { message: "every date of the series is excepted" }
+  }
+
+  remaining
+}
+
+fn read_exceptions(cell: Str, days: [DayNumber]) -> Set<DayNumber> {
+  var excepted = Set<DayNumber>(), strays = Set<Text>()
+  for part in cell.split(';') {
+    entry = unicode.trim(part)
+    if entry.is_empty() { continue }
+    if Date.parse(entry) is some(date) and days.has(date.day_number()) {
+      excepted.add(date.day_number())
+    } else {
+      strays.add("\"{entry}\"")
+    }
+  }
+
+  if not strays.is_empty() {
+    fail Problem {
+      message: "except can only list dates of the series, not {strays.keys().join(" or ")}",
+    }
+  }
+
+  excepted
+}
