@@ -85,6 +85,21 @@ test "a heading with anything else in it is copied, and has no effect" (heading:
   }
 }
 
+test "a heading that only resembles one of a series' is refused among the events" {
+  (typed, meant) = each(("except 2", "except"), ("Re-peat", "repeat"), ("UNTIL_", "until"))
+  room_table = read_rooms("room,blocks,{meant},{typed}\n")
+  expect room_table.detail_columns == [meant, typed]
+  header = "id,title,room,start,end,setup,cleanup{each("", ",repeat,until,except")}"
+  expect read_events("{header},{typed} notes\n", room_table).detail_columns == ["{typed} notes"]
+  _ = read_events("\n{header},{typed}\n", room_table) catch e {
+    expect e.list.size == 1 and e.list[0].line == 2
+    expect e.list[0].message.contains("\"{typed}\" resembles \"{meant}\"")
+    return
+  }
+
+  panic("the column was passed over")
+}
+
 test "no other column is guarded, in the room table or among the events" {
   room_table = read_rooms("room,blocks,room 2,block,2,-\n")
   expect room_table.detail_columns == ["room 2", "block", "2", "-"]

@@ -49,9 +49,11 @@ claim before save(_, room_table, schedule, converted) {
 
 // Converts a table of clashing rooms into shared resources, and its events into bookings.
 data Options {
-  rooms: cli.File,   // CSV with the columns room and blocks, and optionally setup and cleanup
-  events: cli.File,  // CSV with the columns id, title, room, start, end, setup and cleanup
-  out: cli.File?,    // a new folder for the rooms and bookings; without it, only report
+  rooms: cli.File,  // CSV with the columns room and blocks, and optionally setup and cleanup
+  // CSV with the columns id, title, room, start, end, setup and cleanup, and optionally repeat,
+  // until and except
+  events: cli.File,
+  out: cli.File?,  // a new folder for the rooms and bookings; without it, only report
 }
 
 Options is cli.Cli {

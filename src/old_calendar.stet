@@ -1,8 +1,10 @@
 // Reads the old calendar's two files. A file with any mistake is refused whole, since a skipped
 // row would be a lost conflict or a lost event.
+import time { DayNumber }
 import unicode
-import ./bookings { Booking, Event, Span, reserve }
+import ./bookings { Booking, Event, Span }
 import ./rooms { Room, RoomId }
+import ./series { are_by_row_and_date }
 import ./sheet { Mistake, Row, Sheet, is_sheet_of, records_in }
 import ./wall_clock { Minutes, WallTime }
 
@@ -255,14 +257,14 @@ fn room_minutes(row: Row, name: Str, column: Size?, edit mistakes: List<Mistake>
   }
 }
 
-// The schedule has one booking for each of the file's records after the header, in order.
+// The schedule has the bookings of each of the file's records after the header, in order.
 pub spec fn Schedule.is_read_from(self, records: [List<Text>], room_table: RoomTable) -> Bool {
   any file: Sheet {
     is_sheet_of(
       file,
       records,
-      ["id", "title", "room", "start", "end", "setup", "cleanup"],
-      optional: [],
+      ["id", "title", "room", "start", "end", "setup", "cleanup", "repeat", "until", "except"],
+      optional: ["repeat", "until", "except"],
     )
       and are_booked_from(@bookings, file.rows, room_table)
       and @detail_columns == file.detail_columns
@@ -276,7 +278,9 @@ pub fn read_events(bytes: [u8], room_table: RoomTable) -> Schedule {
 
   // The harm: an event goes missing, here or in an import that keeps one booking for each id.
   claim if succeeds {
-    records_in(bytes) is some(records) and result.bookings.size == records.size - 1
+    records_in(bytes) is some(records) and every row in 0..records.size - 1 {
+      any booking in result.bookings { booking.event.row == row }
+    }
   }
 
   claim if succeeds {
@@ -288,8 +292,10 @@ pub fn read_events(bytes: [u8], room_table: RoomTable) -> Schedule {
   // Setup and cleanup are required, or a misspelled heading would silently lose them.
   file = sheet.parse(
     bytes,
-    known: ["id", "title", "room", "start", "end", "setup", "cleanup"],
+    known: ["id", "title", "room", "start", "end", "setup", "cleanup", "repeat", "until", "except"],
     reserved: ["reserved_start", "reserved_end", "resources"],
+    guarded: ["repeat", "until", "except"],
+    optional: ["repeat", "until", "except"],
   )
 
   file.refuse_hidden_rows(row => looks_like_event(row.cells, room_table))
@@ -310,7 +316,7 @@ spec fn says_minutes(cell: Str, minutes: Int, blank: Int) -> Bool {
 
 // Every part of the event is what its row says, and minutes that it leaves blank are its room's.
 spec fn is_from(event: Event, row: Row, room_table: RoomTable) -> Bool {
-  row.cells is [id, title, room, start, end, setup, cleanup]
+  row.cells is [id, title, room, start, end, setup, cleanup, _, _, _]
     and event.id == id
     and event.title == title
     and room_table.find(room) == event.room
@@ -319,17 +325,46 @@ spec fn is_from(event: Event, row: Row, room_table: RoomTable) -> Bool {
     and says_minutes(setup, event.setup, blank: room_table.rooms[event.room].setup)
     and says_minutes(cleanup, event.cleanup, blank: room_table.rooms[event.room].cleanup)
     and event.details == row.details
+    and not event.is_repeated
 }
 
+spec fn series_of(row: Row) -> series.Cells {
+  [.., repeat, until, exceptions] = row.cells
+    else return series.Cells { repeat: "", until: "", exceptions: "" }
+  series.Cells { repeat, until, exceptions }
+}
+
+spec fn is_booked_from(booking: Booking, row: Row, room_table: RoomTable) -> Bool {
+  any event: Event {
+    is_from(event, row, room_table) and series_of(row).give(event, booking)
+  }
+}
+
+spec fn calls_for(row: Row, day: DayNumber, room_table: RoomTable) -> Bool {
+  any event: Event {
+    is_from(event, row, room_table) and series_of(row).call_for(event, day)
+  }
+}
+
+// There's exactly one booking for each date of each row, and no other.
 spec fn are_booked_from(bookings: [Booking], rows: [Row], room_table: RoomTable) -> Bool {
-  bookings.size == rows.size
-    and every at, booking in bookings { is_from(booking.event, rows[at], room_table) }
+  are_by_row_and_date(bookings)
+    and (every booking in bookings {
+      rows.get(booking.event.row) is some(row) and is_booked_from(booking, row, room_table)
+    })
+    and every at, row in rows {
+      every day: DayNumber {
+        if calls_for(row, day, room_table) {
+          any booking in bookings { booking.event.row == at and booking.event.day() == day }
+        }
+      }
+    }
 }
 
-// The row describes an event that has an id, and whose reserved time is in the years 0000 to 9999.
+// The row describes an event that has an id, and that can be booked on each of its dates.
 spec fn is_bookable(row: Row, room_table: RoomTable) -> Bool {
-  any booking: Booking {
-    is_from(booking.event, row, room_table) and not booking.event.id.is_empty()
+  any event: Event {
+    is_from(event, row, room_table) and not event.id.is_empty() and series_of(row).suit(event)
   }
 }
 
@@ -346,11 +381,6 @@ fn book_all(rows: [Row], room_table: RoomTable) -> List<Booking> {
 
   var booked = List<Booking>(), mistakes = repeated_ids(rows)
   for done, row in rows {
-    invariant if mistakes.is_empty() {
-      booked.size == done
-        and every at, booking in booked { is_from(booking.event, rows[at], room_table) }
-    }
-
     invariant if have_distinct_ids(rows) and every each in rows { is_bookable(each, room_table) } {
       mistakes.is_empty()
     }
@@ -359,12 +389,12 @@ fn book_all(rows: [Row], room_table: RoomTable) -> List<Booking> {
       repeated_ids(rows).is_empty() and every at in 0..done { is_bookable(rows[at], room_table) }
     }
 
-    booking = book(row, room_table) catch e {
+    own = book(row, done, room_table) catch e {
       mistakes.push(e)
       continue
     }
 
-    booked.push(booking)
+    booked.append(own)
   }
 
   sheet.refuse_if_any(mistakes)
@@ -394,19 +424,33 @@ fn repeated_ids(rows: [Row]) -> List<Mistake> {
   mistakes
 }
 
-fn book(row: Row, room_table: RoomTable) -> Booking {
-  claim if succeeds { is_from(result.event, row, room_table) }
+fn book(row: Row, position: Size, room_table: RoomTable) -> List<Booking> {
+  claim if succeeds {
+    every booking in result {
+      booking.event.row == position and is_booked_from(booking, row, room_table)
+    }
+  }
+
   claim succeeds == is_bookable(row, room_table)
 
-  [id, title, room_name, start_cell, end_cell, setup_cell, cleanup_cell] =
-    row.cells else panic("a row has a cell for each required column")
+  event = read_event(row, position, room_table)
+  [.., repeat, until, exceptions] = row.cells else panic("a row has a cell for each known column")
+  series.Cells { repeat, until, exceptions }.book(event) catch e { fail mistake(row, e.message) }
+}
+
+// For a series, this is the pattern for its bookings: it has the row's own id and first date.
+fn read_event(row: Row, position: Size, room_table: RoomTable) -> Event {
+  claim if succeeds { is_from(result, row, room_table) and result.row == position }
+
+  [id, title, room_name, start_cell, end_cell, setup_cell, cleanup_cell, _, _, _] =
+    row.cells else panic("a row has a cell for each known column")
   if id.is_empty() { fail mistake(row, "the event has no id") }
   room = room_table.find(room_name)
     else fail mistake(row, "the room \"{room_name}\" isn't in the room table")
   start = read_time(row, "start", start_cell)
   end = read_time(row, "end", end_cell)
   if end <= start { fail mistake(row, "the event has to end after it starts") }
-  event = Event {
+  Event {
     id,
     title,
     room,
@@ -414,9 +458,8 @@ fn book(row: Row, room_table: RoomTable) -> Booking {
     setup: read_minutes(row, "setup", setup_cell, blank: room_table.rooms[room].setup),
     cleanup: read_minutes(row, "cleanup", cleanup_cell, blank: room_table.rooms[room].cleanup),
     details: row.details,
+    row: position,
   }
-
-  reserve(event) else fail mistake(row, "setup or cleanup reaches outside the years 0000 to 9999")
 }
 
 fn read_time(row: Row, column: Str, cell: Str) -> WallTime {

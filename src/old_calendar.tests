@@ -1,8 +1,9 @@
 const halls = "room,blocks\nHall,East; west ;;EAST\nEast,hall\nWest,\n"
 const header = "id,title,room,start,end,setup,cleanup\n"
+const series_header = "id,title,room,start,end,setup,cleanup,repeat,until,except\n"
 
-fn mistakes_in(room_file: Str, event_rows: Str = "") -> List<Text> {
-  _ = read_events(header + event_rows, read_rooms(room_file)) catch e {
+fn mistakes_in(room_file: Str, event_rows: Str = "", headings: Str = header) -> List<Text> {
+  _ = read_events(headings + event_rows, read_rooms(room_file)) catch e {
     return e.list.map(m => "{m.line}: {m.message}")
   }
 
@@ -86,12 +87,71 @@ test "a room's minutes can't take an event that uses them outside the calendar" 
     == ["3: setup or cleanup reaches outside the years 0000 to 9999"]
 }
 
+test "a series is booked on each date, with all that its row says" {
+  schedule = read_events(
+    "Until,id,title,room,note,start,end,setup,cleanup, Repeat \n"
+      + "1970-01-07,S,Vigil,Hall, Ann ,1969-12-31 23:59:30,1970-01-01 01:00,,5, weekly \n",
+    read_rooms("room,blocks,setup\nHall,,30\n"),
+  )
+  first = Event {
+    id: "S@1969-12-31",
+    title: "Vigil",
+    room: 0,
+    advertised: Span { start: -30, end: 3600 },
+    setup: 30,
+    cleanup: 5,
+    details: [" Ann "],
+    is_repeated: true,
+  }
+
+  second = Event { ..first, id: "S@1970-01-07", advertised: Span { start: 604_770, end: 608_400 } }
+  expect schedule.detail_columns == ["note"]
+  expect schedule.bookings.map(booking => booking.event) == [first, second]
+}
+
+test "each series with a mistake is named, and so is an event that's only partly a series" {
+  rows = """
+    1,,Hall,2027-03-04 10:00,2027-03-04 11:00,,,weekly,,
+    2,,Hall,2027-03-04 10:00,2027-03-04 11:00,,,,2027-03-04,
+    3,,Hall,2027-03-04 10:00,2027-03-04 11:00,,,,,;
+    4,,Hall,2027-03-04 10:00,2027-03-04 11:00,,, , ,\t
+    5,,Hall,0000-01-01 00:00,0000-01-01 01:00,1,,daily,0000-01-02,
+    6,,Hall,9999-12-30 23:00,9999-12-30 23:59,,1,daily,9999-12-31,
+    7,,Hall,9999-12-30 23:00,9999-12-31 00:00,,,daily,9999-12-31,
+    """
+  expect mistakes_in(halls, rows, series_header) == [
+    `2: until "" isn't a date such as 2027-06-24`,
+    "3: until and except are only for a series, and repeat is blank",
+    "4: until and except are only for a series, and repeat is blank",
+    "6: the booking on 0000-01-01 reaches outside the years 0000 to 9999",
+    "7: the booking on 9999-12-31 reaches outside the years 0000 to 9999",
+    "8: the booking on 9999-12-31 reaches outside the years 0000 to 9999",
+  ]
+}
+
+test "an excepted date needn't fit the calendar" {
+  rows = """
+    1,,Hall,0000-01-01 00:00,0000-01-01 01:00,1,,daily,0000-01-02,0000-01-01
+    2,,Hall,9999-12-30 23:00,9999-12-31 00:00,,,daily,9999-12-31,9999-12-31
+    """
+  expect mistakes_in(halls, rows, series_header) == []
+}
+
 // Replaces one byte, or cuts the text off there.
 fn damaged(text: Str, position: u16, new_byte: u8?) -> List<u8> {
   var bytes = copy text.bytes
   at = Int(position) % bytes.size
   if new_byte is some(byte) { bytes[at] = byte } else { bytes.truncate(at) }
   bytes
+}
+
+test "a damaged series is read or refused, and never panics" (position: u16, new_byte: u8?) {
+  events = series_header
+    + "S,,West,9999-10-29 10:00,9999-10-29 11:00,15,5,last Friday,9999-12-31,9999-11-26;\n"
+    + "T,,West,0000-01-01 10:00,0000-01-01 11:00,15,5,every 12 weeks,0000-12-31,0000-01-01\n"
+  _ = read_events(damaged(events, position, new_byte), read_rooms(halls)) catch e {
+    expect not e.list.is_empty()
+  }
 }
 
 test "a damaged file is read or refused, and never panics" (position: u16, new_byte: u8?) {

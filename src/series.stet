@@ -1,6 +1,7 @@
-// Reads a series' `repeat`, `until` and `except` cells, to find the dates that it's booked on.
+// Books an event on each date that its row's `repeat`, `until` and `except` cells give.
 import time { Date, DayNumber }
 import unicode
+import ./bookings { Booking, Event, reserve, reserve_on }
 import ./repeats { are_rising, count_due, is_due, max_dates }
 
 pub data Cells { repeat: Text, until: Text, exceptions: Text }
@@ -23,11 +24,11 @@ spec fn lists(cell: Str, day: Int) -> Bool {
   any part in cell.split(';').list() { is_spelling_of(unicode.trim(part), day) }
 }
 
-pub spec fn Cells.keeps(self, first: Int, day: Int) -> Bool {
+spec fn Cells.keeps(self, first: Int, day: Int) -> Bool {
   @has_date(first, day) and not lists(@exceptions, day)
 }
 
-pub spec fn Cells.are_valid(self, first: Int) -> Bool {
+spec fn Cells.are_valid(self, first: Int) -> Bool {
   repeats.parse(@repeat) is some(repeat)
     and time.parsed_date(@until) is some(until)
     and @has_date(first, first)
@@ -40,8 +41,65 @@ pub spec fn Cells.are_valid(self, first: Int) -> Bool {
     and any day: DayNumber { @keeps(first, day) }
 }
 
+// The event, as its row gives it, is to have a booking on that day.
+pub spec fn Cells.call_for(self, event: Event, day: Int) -> Bool {
+  if @repeat == "" { day == event.day() } else { @keeps(event.day(), day) }
+}
+
+pub spec fn Cells.give(self, event: Event, booking: Booking) -> Bool {
+  @call_for(event, booking.event.day())
+    and if @repeat == "" { booking.event == event } else { booking.event.is_repeat_of(event) }
+}
+
+pub spec fn Cells.suit(self, event: Event) -> Bool {
+  (if @repeat == "" { @until == "" and @exceptions == "" } else { @are_valid(event.day()) })
+    and every day: DayNumber {
+      if @call_for(event, day) { event.fits_on(day) }
+    }
+}
+
+// They're in order of row and then of date, so no row has two on one date.
+pub spec fn are_by_row_and_date(bookings: [Booking]) -> Bool {
+  every j in 0..bookings.size {
+    every i in 0..j {
+      (a, b) = (bookings[i].event, bookings[j].event)
+      a.row < b.row or (a.row == b.row and a.day() < b.day())
+    }
+  }
+}
+
+pub fn Cells.book(self, take event: Event) -> List<Booking> {
+  claim succeeds == @suit(old event)
+  claim if succeeds { not result.is_empty() and are_by_row_and_date(result) }
+  claim if succeeds {
+    every booking in result { @give(old event, booking) }
+  }
+
+  claim if succeeds {
+    every day: DayNumber {
+      if @call_for(old event, day) {
+        any booking in result { booking.event.day() == day }
+      }
+    }
+  }
+
+  if @repeat.is_empty() {
+    if not (@until.is_empty() and @exceptions.is_empty()) {
+      fail Problem { message: "until and except are only for a series, and repeat is blank" }
+    }
+
+    booking = reserve(event)
+      else fail Problem { message: "setup or cleanup reaches outside the years 0000 to 9999" }
+    return [booking]
+  }
+
+  @remaining_dates(event.day()).map(day => reserve_on(event, day) else fail Problem {
+    message: "the booking on {Date.from_day_number(day)} reaches outside the years 0000 to 9999",
+  })
+}
+
 // The dates that aren't excepted, in order.
-pub fn Cells.remaining_dates(self, first: DayNumber) -> List<DayNumber> {
+fn Cells.remaining_dates(self, first: DayNumber) -> List<DayNumber> {
   claim succeeds == @are_valid(first)
   claim if succeeds {
     not result.is_empty()

@@ -23,6 +23,12 @@ const typed_events = """
   5,Tax help,Study,2027-03-06 10:00,2027-03-06 11:00,,,Di,
   """
 
+const typed_series = """
+  id,title,room,start,end,setup,cleanup,repeat,until,except
+  1,Talk,Hall,2027-03-04 10:00,2027-03-04 11:00,15,5,weekly,2027-03-18,2027-03-11
+  2,Club,Study,2027-03-04 11:00,2027-03-04 12:00,,,daily,2027-03-05,
+  """
+
 type Slip = ditto | unclosed | unclosed_with_comma | unopened | unopened_with_comma
 
 fn Slip.applied_to(self, cell: Str) -> Text {
@@ -76,6 +82,14 @@ test "wherever two quotes are mistyped, no event is lost, since the file is refu
   room_table = read_rooms(typed_rooms)
   expect read_events(typed_events, room_table).bookings.size == 5
   for text in typist.versions_of(typed_events) {
+    expect read_events(text, room_table) fails Mistakes { .. }
+  }
+}
+
+test "wherever two quotes are mistyped, no series is lost either" (typist: Typist) {
+  room_table = read_rooms(typed_rooms)
+  expect read_events(typed_series, room_table).bookings.size == 4
+  for text in typist.versions_of(typed_series) {
     expect read_events(text, room_table) fails Mistakes { .. }
   }
 }
