@@ -374,10 +374,28 @@ spec fn have_distinct_ids(rows: [Row]) -> Bool {
   }
 }
 
+// Two of the rows would each have a booking with the same id.
+spec fn give_one_id_twice(rows: [Row], room_table: RoomTable) -> Bool {
+  any j in 0..rows.size {
+    any i in 0..j { give_same_id(rows[i], rows[j], room_table) }
+  }
+}
+
+spec fn give_same_id(row: Row, other: Row, room_table: RoomTable) -> Bool {
+  any a: Booking {
+    is_booked_from(a, row, room_table) and any b: Booking {
+      is_booked_from(b, other, room_table) and a.event.id == b.event.id
+    }
+  }
+}
+
 fn book_all(rows: [Row], room_table: RoomTable) -> List<Booking> {
   // No event is dropped or moved.
   claim if succeeds { are_booked_from(result, rows, room_table) }
-  claim succeeds == (have_distinct_ids(rows) and every row in rows { is_bookable(row, room_table) })
+  claim succeeds
+    == (have_distinct_ids(rows)
+      and (every row in rows { is_bookable(row, room_table) })
+      and not give_one_id_twice(rows, room_table))
 
   var booked = List<Booking>(), mistakes = repeated_ids(rows)
   for done, row in rows {
@@ -397,7 +415,7 @@ fn book_all(rows: [Row], room_table: RoomTable) -> List<Booking> {
     booked.append(own)
   }
 
-  sheet.refuse_if_any(mistakes)
+  sheet.refuse_if_any(mistakes + repeated_booking_ids(booked, rows))
   booked
 }
 
@@ -418,6 +436,23 @@ fn repeated_ids(rows: [Row]) -> List<Mistake> {
       mistakes.push(mistake(row, "the id \"{id}\" is already on line {line}"))
     } else if not id.is_empty() {
       first_lines[id] = row.line
+    }
+  }
+
+  mistakes
+}
+
+// Rows with different ids can still give two bookings the same one, since a series adds `@` and a
+// date to its own. Rows that have the same id are left to `repeated_ids`, which names them once.
+fn repeated_booking_ids(booked: [Booking], rows: [Row]) -> List<Mistake> {
+  var first_rows = Map<Text, Size>(), mistakes = List<Mistake>()
+  for booking in booked {
+    id = booking.event.id
+    if not id.has('@') { continue }
+    row = rows[booking.event.row]
+    earlier = rows[first_rows.get_or_insert(id, booking.event.row)]
+    if earlier.cells[0] != row.cells[0] {
+      mistakes.push(mistake(row, "a booking on line {earlier.line} already has the id \"{id}\""))
     }
   }
 

@@ -137,6 +137,30 @@ test "an excepted date needn't fit the calendar" {
   expect mistakes_in(halls, rows, series_header) == []
 }
 
+fn single_row(id: Str) -> Text { "{id},,East,2027-05-01 10:00,2027-05-01 11:00,,,,,\n" }
+
+fn series_row(id: Str) -> Text {
+  "{id},,Hall,2027-03-04 10:00,2027-03-04 11:00,,,weekly,2027-03-18,2027-03-11\n"
+}
+
+test "two bookings can't have one id, and the later row is named" {
+  (single, weekly) = (single_row("S@2027-03-18"), series_row("S"))
+  expect mistakes_in(halls, each(single + weekly, weekly + single) + single_row(""), series_header)
+    == [`3: a booking on line 2 already has the id "S@2027-03-18"`, "4: the event has no id"]
+}
+
+test "rows' own ids have to differ too, and that's only said once" {
+  rows = series_row("S") + each(single_row("S"), series_row("S"))
+  expect mistakes_in(halls, rows, series_header) == [`3: the id "S" is already on line 2`]
+  expect mistakes_in(halls, single_row("a@b").repeat(2), series_header)
+    == [`3: the id "a@b" is already on line 2`]
+}
+
+test "an id may look like a series' if no booking has it" {
+  other = each(single_row("S@2027-03-11"), single_row("s@2027-03-18"), series_row("S@2027-03-18"))
+  expect mistakes_in(halls, series_row("S") + other, series_header) == []
+}
+
 // Replaces one byte, or cuts the text off there.
 fn damaged(text: Str, position: u16, new_byte: u8?) -> List<u8> {
   var bytes = copy text.bytes
