@@ -1,7 +1,7 @@
 // Tells the library's staff what they have to look at.
 import printf
 import ./bookings { Booking, Span }
-import ./clashes { Kind }
+import ./clashes { Finding, Kind }
 import ./conversion { Conversion }
 import ./rooms { Room }
 import ./wall_clock
@@ -25,21 +25,59 @@ pub fn write<E>(rooms: [Room], bookings: [Booking], converted: Conversion, add: 
     add(line("  {blocker} blocks {blocked}, but not the other way around"))
   }
 
+  order = by_group(converted.findings, bookings)
   for kind in Kind.all {
     add("\n{heading(kind)}: {converted.findings.count(finding => finding.kind == kind)}\n")
-    for finding in converted.findings {
+    var previous: Group? = none
+    for at in order {
+      finding = converted.findings[at]
       if finding.kind != kind { continue }
       a = bookings[finding.first]
       b = bookings[finding.second]
-      add(
-        line(
-          "  {a.event.id} and {b.event.id} overlap {during(common_time(a.reserved, b.reserved))}"
-        )
-      )
-      add(line("    {describe(rooms, a)}"))
-      add(line("    {describe(rooms, b)}"))
+      pair = "{a.event.id} and {b.event.id} overlap {during(common_time(a.reserved, b.reserved))}"
+      group = group_of(finding, bookings)
+      if group is not none and group == previous {
+        add(line("    also {pair}"))
+      } else {
+        add(line("  {pair}"))
+        add(line("    {describe(rooms, a)}"))
+        add(line("    {describe(rooms, b)}"))
+      }
+
+      previous = group
     }
   }
+}
+
+// Within one list, the pairs that come from the same rows are shown as one problem.
+data Group { kind: Kind, first_row: Size, second_row: Size }
+
+// A pair of single events has no group, since their rows make no other pair. That saves keeping
+// track of millions of groups of one.
+fn group_of(finding: Finding, bookings: [Booking]) -> Group? {
+  a = bookings[finding.first].event
+  b = bookings[finding.second].event
+  if not (a.is_repeated or b.is_repeated) { return none }
+  Group { kind: finding.kind, first_row: a.row, second_row: b.row }
+}
+
+// Returns the findings' positions in order, but with each group's moved up behind its first.
+fn by_group(findings: [Finding], bookings: [Booking]) -> List<Size> {
+  // The harm: a clash goes missing among a series' others, or is there twice.
+  claim result.size == findings.size and every at in 0..findings.size { result.has(at) }
+
+  var firsts = Map<Group, Size>()
+  places: List<Size> = List.filled_by(findings.size, at => {
+    if group_of(findings[at], bookings) is some(group) {
+      firsts.get_or_insert(group, at)
+    } else {
+      at
+    }
+  })
+
+  var order: List<Size> = List.filled_by(findings.size, at => at)
+  order.sort_by(at => places[at])
+  order
 }
 
 // A line break or an escape in a title mustn't forge a line, or reach the terminal.
