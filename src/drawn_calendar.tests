@@ -17,18 +17,37 @@ const spellings: List<(Text, Text)> = [
 
 pub fn room_name(room: RoomNumber) -> Text { spellings[room].0 }
 
-// Five days in a row. Times are counted in seconds from the midnight that begins the third.
-pub table Days | dates: Str {
-  ordinary     | "2027-03-02 2027-03-03 2027-03-04 2027-03-05 2027-03-06"
-  new_year     | "2026-12-30 2026-12-31 2027-01-01 2027-01-02 2027-01-03"
-  leap_day     | "2028-02-28 2028-02-29 2028-03-01 2028-03-02 2028-03-03"
-  no_leap_day  | "2100-02-27 2100-02-28 2100-03-01 2100-03-02 2100-03-03"
-  epoch        | "1969-12-30 1969-12-31 1970-01-01 1970-01-02 1970-01-03"
-  earliest     | "0000-01-01 0000-01-02 0000-01-03 0000-01-04 0000-01-05"
-  latest       | "9999-12-27 9999-12-28 9999-12-29 9999-12-30 9999-12-31"
+// Five days in a row. Times are counted in seconds from the midnight that begins the third, which
+// is `weekday` days after a Monday.
+pub table Days | dates: Str | weekday: Int {
+  ordinary     | "2027-03-02 2027-03-03 2027-03-04 2027-03-05 2027-03-06" | 3
+  new_year     | "2026-12-30 2026-12-31 2027-01-01 2027-01-02 2027-01-03" | 4
+  leap_day     | "2028-02-28 2028-02-29 2028-03-01 2028-03-02 2028-03-03" | 2
+  no_leap_day  | "2100-02-27 2100-02-28 2100-03-01 2100-03-02 2100-03-03" | 0
+  epoch        | "1969-12-30 1969-12-31 1970-01-01 1970-01-02 1970-01-03" | 3
+  earliest     | "0000-01-01 0000-01-02 0000-01-03 0000-01-04 0000-01-05" | 0
+  latest       | "9999-12-27 9999-12-28 9999-12-29 9999-12-30 9999-12-31" | 2
 }
 
-pub fn Days.date(self, time: Int) -> Text { @dates.words().list()[2 + time.floor_div(86_400)] }
+pub const day = 86_400
+
+// A series can go on past the five days, and even into the year 10000.
+pub fn Days.date(self, time: Int) -> Text {
+  listed = @dates.words().list()
+  at = 2 + time.floor_div(day)
+  if at < listed.size { return listed[at] }
+  parts = listed[0].split('-').map(part => part.to_int() else panic("that's a number"))
+  var year = parts[0], month = parts[1], date = parts[2] + at
+  loop {
+    is_leap = year % 400 == 0 or (year % 4 == 0 and year % 100 != 0)
+    length = [31, if is_leap { 29 } else { 28 }, 31, 30, 31, 30, 31, 31, 30, 31, 30, 31][month - 1]
+    if date <= length {
+      return "{year.zero_pad(4)}-{month.zero_pad(2)}-{date.zero_pad(2)}"
+    }
+
+    (year, month, date) = (year + month / 12, month % 12 + 1, date - length)
+  }
+}
 
 pub fn time_of_day(time: Int) -> Text {
   seconds = time.floor_mod(86_400)
@@ -104,6 +123,94 @@ pub data Entry {
 pub fn Entry.start(self) -> Int { 900 * @quarter + @start_nudge.seconds }
 pub fn Entry.end(self) -> Int { 900 * @quarter + 60 * @length.minutes + @end_nudge.seconds }
 
+// `days` is about how far apart its dates are.
+pub table Pattern | days: Int {
+  daily           | 1
+  weekly          | 7
+  fortnightly     | 14
+  every_52_weeks  | 364
+  monthly         | 30
+  counted_weekday | 28
+  last_weekday    | 28
+}
+
+// How much later than its entry a series starts.
+pub table Delay | days: Int {
+  same_day      | 0
+  next_day      | 1
+  week          | 7
+  four_weeks    | 28
+  thirty_days   | 30
+}
+
+pub type Steps = Int where 0 <= it <= 4
+pub type Slack = Int where -1 <= it <= 1
+
+pub data Series {
+  pattern: Pattern,
+  delay: Delay,
+  steps: Steps,         // `until` is about this many dates after the first,
+  slack: Slack,         // and this many days more
+  excepted: [Bool; 3],  // which dates to leave out, over and over
+  spared: Steps,        // one date that's kept anyway
+}
+
+// What makes each entry a series, if anything does. With none at all, the file is an old one.
+pub type Repeats = [Series?; 12]
+
+pub fn series_in(repeats: Repeats?, row: Int) -> Series? { (try repeats)[row] }
+
+pub fn Series.start(self, entry: Entry) -> Int { entry.start() + day * @delay.days }
+
+pub fn Series.until(self, entry: Entry) -> Int {
+  @start(entry) + day * max(0, @steps * @pattern.days + @slack)
+}
+
+// What people would call that day of its month, such as "fourth" and then "last".
+fn ordinals(days: Days, time: Int) -> List<Str> {
+  date = days.date(time)
+  number = date.last_bytes(2).to_int() else panic("that's a number")
+  var names = List<Str>()
+  for at, name in ["first", "second", "third", "fourth"] {
+    if 7 * at < number <= 7 * at + 7 { names.push(name) }
+  }
+
+  if days.date(time + 7 * day).cut_last('-').0 != date.cut_last('-').0 { names.push("last") }
+  names
+}
+
+fn Series.ordinal(self, days: Days, entry: Entry) -> Text {
+  names = ordinals(days, @start(entry))
+  names[if @pattern is :last_weekday { names.size - 1 } else { 0 }]
+}
+
+// The advertised starts of the dates that are kept, and of those that are excepted.
+pub fn Series.starts(self, days: Days, entry: Entry) -> (List<Int>, List<Int>) {
+  first = @start(entry)
+  var all = List<Int>(), kept = List<Int>(), excepted = List<Int>()
+  for passed in 0..=(@until(entry) - first) / day {
+    time = first + day * passed
+    is_due = match @pattern {
+      :daily | :weekly | :fortnightly | :every_52_weeks => passed % @pattern.days == 0
+      :monthly => days.date(time).last_bytes(2) == days.date(first).last_bytes(2)
+      :counted_weekday | :last_weekday =>
+        passed % 7 == 0 and ordinals(days, time).has(@ordinal(days, entry))
+    }
+
+    if is_due { all.push(time) }
+  }
+
+  for at, time in all {
+    if @excepted[at % 3] and at != @spared % all.size {
+      excepted.push(time)
+    } else {
+      kept.push(time)
+    }
+  }
+
+  (kept, excepted)
+}
+
 pub type Entries = List<Entry> where it.size <= 12
 pub type CopiedCount = Int where 0 <= it <= 3
 
@@ -169,24 +276,57 @@ pub fn Calendar.room_file(self, edit typist: Rng) -> Text {
   typed_file(rows, copied.size, edit typist)
 }
 
-pub fn Calendar.event_file(self, edit typist: Rng) -> Text {
-  headings: List<Text> = ["id", "title", "room", "start", "end", "setup", "cleanup"]
+pub fn Calendar.event_file(self, repeats: Repeats?, edit typist: Rng) -> Text {
+  var headings: List<Text> = ["id", "title", "room", "start", "end", "setup", "cleanup"]
+  if repeats is not none { headings.append(["repeat", "until", "except"]) }
   copied = copied_headings(@copied_event_columns)
   var rows: List<List<Text>> = [typed_header(headings, copied, edit typist)]
   for row, entry in @entries {
-    cells: List<Text> = [
+    series = series_in(repeats, row)
+    delay = day * (series?.delay.days else 0)
+    var cells: List<Text> = [
       padded(event_id(row), edit typist),
       padded(entry.title.text, edit typist),
       typed_room(entry.room, edit typist),
-      typed_time(@days, entry.start(), edit typist),
-      typed_time(@days, entry.end(), edit typist),
+      typed_time(@days, entry.start() + delay, edit typist),
+      typed_time(@days, entry.end() + delay, edit typist),
       typed_margin(entry.setup, edit typist),
       typed_margin(entry.cleanup, edit typist),
     ]
+    if repeats is not none {
+      for cell in typed_series(series, @days, entry, edit typist) {
+        cells.push(padded(cell, edit typist))
+      }
+    }
+
     rows.push(cells + copied_cells(@copied_event_columns, row))
   }
 
   typed_file(rows, copied.size, edit typist)
+}
+
+fn typed_series(drawn: Series?, days: Days, entry: Entry, edit typist: Rng) -> List<Text> {
+  series = drawn else return ["", "", ""]
+  weekdays = "Monday Tuesday Wednesday Thursday Friday Saturday Sunday".words().list()
+  weekday = weekdays[(days.weekday + series.start(entry).floor_div(day)).floor_mod(7)]
+  repeat: Text = match series.pattern {
+    :daily => "daily"
+    :weekly => one_of(["weekly", "every 1 weeks"], edit typist)
+    :fortnightly => one_of(["every 2 weeks", "Every 02 weeks"], edit typist)
+    :every_52_weeks => "every 52 weeks"
+    :monthly => "monthly"
+    :counted_weekday | :last_weekday => "{series.ordinal(days, entry)} {weekday}"
+  }
+
+  var exceptions = series.starts(days, entry).1.map(time => padded(days.date(time), edit typist))
+  if typist.chance(0.2) { exceptions = exceptions + exceptions }
+  if typist.chance(0.3) { exceptions.push(padded("", edit typist)) }
+  typist.shuffle(edit exceptions)
+  [
+    one_of([repeat, repeat.upper_ascii()], edit typist),
+    days.date(series.until(entry)),
+    exceptions.join(";"),
+  ]
 }
 
 fn one_of(choices: [Str], edit typist: Rng) -> Text { choices[typist.below(choices.size)] }

@@ -3,8 +3,8 @@ import csv
 import random
 import server/scenarios { read_file, run_command }
 import ./drawn_calendar {
-  Calendar, Days, Entry, Grid, Margin, MarginColumn, RoomNumber, copied_cells, copied_headings,
-  event_id, room_count, room_name, time_of_day,
+  Calendar, Days, Entry, Grid, Margin, MarginColumn, Repeats, RoomNumber, copied_cells,
+  copied_headings, event_id, room_count, room_name, series_in, time_of_day,
 }
 import ./main
 
@@ -17,37 +17,63 @@ fn settled(own: Margin?, column: MarginColumn?, room: RoomNumber) -> Int {
   }
 }
 
-// An event with its minutes settled.
-data Stay { entry: Entry, setup: Int, cleanup: Int }
+// One date of an event, with its minutes settled.
+data Stay { row: Int, id: Text, entry: Entry, start: Int, end: Int, setup: Int, cleanup: Int }
 
-fn stay_of(calendar: Calendar, row: Int) -> Stay {
-  entry = calendar.entries[row]
-  Stay {
-    entry,
-    setup: settled(entry.setup, calendar.room_setup, entry.room),
-    cleanup: settled(entry.cleanup, calendar.room_cleanup, entry.room),
+// They're in order of row, and then of date.
+fn stays_of(calendar: Calendar, repeats: Repeats?) -> List<Stay> {
+  var stays = List<Stay>()
+  for row, entry in calendar.entries {
+    drawn = series_in(repeats, row)
+    starts: List<Int> = if drawn is some(series) {
+      series.starts(calendar.days, entry).0
+    } else {
+      [entry.start()]
+    }
+
+    for start in starts {
+      stays.push(Stay {
+        row,
+        id: if drawn is none {
+          event_id(row)
+        } else {
+          "{event_id(row)}@{calendar.days.date(start)}"
+        },
+        entry,
+        start,
+        end: start + entry.end() - entry.start(),
+        setup: settled(entry.setup, calendar.room_setup, entry.room),
+        cleanup: settled(entry.cleanup, calendar.room_cleanup, entry.room),
+      })
+    }
   }
+
+  stays
 }
 
-fn Stay.arrival(self) -> Int { @entry.start() - 60 * @setup }
-fn Stay.departure(self) -> Int { @entry.end() + 60 * @cleanup }
+// How many rows have a cell or a booking past the year 9999. No other mistake is drawn.
+fn count_too_late(calendar: Calendar, repeats: Repeats?, stays: [Stay]) -> Int {
+  var count = 0
+  for row, entry in calendar.entries {
+    series = series_in(repeats, row) else continue
+    times = stays.filter(stay => stay.row == row).map(stay => stay.departure())
+      + [series.until(entry), series.start(entry) + entry.end() - entry.start()]
+    if times.any(time => calendar.days.date(time).size > 10) { count += 1 }
+  }
 
-fn is_advertised_at(stay: Stay, time: Int) -> Bool { stay.entry.start() <= time < stay.entry.end() }
+  count
+}
+
+fn Stay.arrival(self) -> Int { @start - 60 * @setup }
+fn Stay.departure(self) -> Int { @end + 60 * @cleanup }
+
+fn is_advertised_at(stay: Stay, time: Int) -> Bool { stay.start <= time < stay.end }
 
 fn is_in_room_at(stay: Stay, time: Int) -> Bool { stay.arrival() <= time < stay.departure() }
 
 // Every moment at which either event begins or ends anything, in order.
 fn moments(x: Stay, y: Stay) -> List<Int> {
-  [
-    x.arrival(),
-    x.entry.start(),
-    x.entry.end(),
-    x.departure(),
-    y.arrival(),
-    y.entry.start(),
-    y.entry.end(),
-    y.departure(),
-  ].sorted()
+  [x.arrival(), x.start, x.end, x.departure(), y.arrival(), y.start, y.end, y.departure()].sorted()
 }
 
 fn during(days: Days, start: Int, end: Int) -> Text {
@@ -55,14 +81,31 @@ fn during(days: Days, start: Int, end: Int) -> Text {
   "{days.clock(start)} to {if is_one_day { time_of_day(end) } else { days.clock(end) }}"
 }
 
-fn description(calendar: Calendar, row: Int) -> Text {
-  Stay { entry, setup, cleanup } = stay_of(calendar, row)
-  "    {event_id(row)} \"{entry.title.shown}\" in {room_name(entry.room)}"
-    + ", {during(calendar.days, entry.start(), entry.end())}"
-    + ", setup {setup} min, cleanup {cleanup} min\n"
+fn description(days: Days, stay: Stay) -> Text {
+  "    {stay.id} \"{stay.entry.title.shown}\" in {room_name(stay.entry.room)}"
+    + ", {during(days, stay.start, stay.end)}"
+    + ", setup {stay.setup} min, cleanup {stay.cleanup} min\n"
 }
 
 fn section(heading: Str, items: [Text]) -> Text { "\n{heading}: {items.size}\n{items.join("")}" }
+
+data Pair { x: Stay, y: Stay, overlap: Text }
+
+fn gathered(days: Days, pairs: [Pair]) -> List<Text> {
+  var items = List<Text>()
+  for _, group in pairs.group_by(pair => (pair.x.row, pair.y.row)) {
+    for at, pair in group {
+      words = "{pair.x.id} and {pair.y.id} overlap {pair.overlap}\n"
+      if at == 0 {
+        items.push("  {words}{description(days, pair.x)}{description(days, pair.y)}")
+      } else {
+        items.push("    also {words}")
+      }
+    }
+  }
+
+  items
+}
 
 fn one_way_items(blocks: Grid) -> List<Text> {
   var items = List<Text>()
@@ -78,11 +121,10 @@ fn one_way_items(blocks: Grid) -> List<Text> {
 }
 
 // The report's four lists, word for word and in order.
-fn expected_lists(calendar: Calendar) -> Text {
-  Calendar { days, blocks, entries, .. } = calendar
-  stays = List.filled_by(entries.size, row => stay_of(calendar, row))
-  arrivals = List.filled_by(entries.size, row => row).sorted_by(row => (stays[row].arrival(), row))
-  var exposed = List<Text>(), seen = List<Text>(), across = List<Text>()
+fn expected_lists(calendar: Calendar, stays: [Stay]) -> Text {
+  Calendar { days, blocks, .. } = calendar
+  arrivals = List.filled_by(stays.size, at => at).sorted_by(at => (stays[at].arrival(), at))
+  var exposed = List<Pair>(), seen = List<Pair>(), across = List<Pair>()
   for rank, earlier in arrivals {
     for later in arrivals[rank + 1..] {
       (i, j) = (min(earlier, later), max(earlier, later))
@@ -93,9 +135,7 @@ fn expected_lists(calendar: Calendar) -> Text {
       parted = times.first_where(
         at => at > met and not (is_in_room_at(x, at) and is_in_room_at(y, at))
       ) else panic("everyone leaves")
-      item = "  {event_id(i)} and {event_id(j)} overlap {during(days, met, parted)}\n"
-        + description(calendar, i)
-        + description(calendar, j)
+      item = Pair { x, y, overlap: during(days, met, parted) }
       if a == b or (blocks[a][b] and blocks[b][a]) {
         was_seen = times.any(at => is_advertised_at(x, at) and is_advertised_at(y, at))
         if was_seen { seen.push(item) } else { exposed.push(item) }
@@ -106,9 +146,12 @@ fn expected_lists(calendar: Calendar) -> Text {
   }
 
   section("One-way restrictions, which the new system won't enforce", one_way_items(blocks))
-    + section("Clashes newly exposed by setup and cleanup", exposed)
-    + section("Clashes that were already in the advertised times", seen)
-    + section("Overlaps across a one-way restriction, which the new system won't notice", across)
+    + section("Clashes newly exposed by setup and cleanup", gathered(days, exposed))
+    + section("Clashes that were already in the advertised times", gathered(days, seen))
+    + section(
+      "Overlaps across a one-way restriction, which the new system won't notice",
+      gathered(days, across),
+    )
 }
 
 // Checks a saved file's header, and returns its other rows.
@@ -138,51 +181,70 @@ fn expect_rooms(calendar: Calendar, rooms: [List<Text>], resources: [List<Text>]
   }
 }
 
-fn expect_bookings(calendar: Calendar, rooms: [List<Text>]) {
+fn expect_bookings(calendar: Calendar, stays: [Stay], rooms: [List<Text>]) {
   bookings = saved_rows(
     "bookings.csv",
     ["id", "title", "room", "start", "end", "reserved_start", "reserved_end", "resources"],
     copied_headings(calendar.copied_event_columns),
   )
-  expect bookings.size == calendar.entries.size
-  for row, entry in calendar.entries {
+  expect bookings.size == stays.size
+  for at, stay in stays {
     cells: List<Text> = [
-      event_id(row),
-      entry.title.text,
-      room_name(entry.room),
-      calendar.days.clock(entry.start()),
-      calendar.days.clock(entry.end()),
-      calendar.days.clock(stay_of(calendar, row).arrival()),
-      calendar.days.clock(stay_of(calendar, row).departure()),
-      rooms[entry.room][1],
+      stay.id,
+      stay.entry.title.text,
+      room_name(stay.entry.room),
+      calendar.days.clock(stay.start),
+      calendar.days.clock(stay.end),
+      calendar.days.clock(stay.arrival()),
+      calendar.days.clock(stay.departure()),
+      rooms[stay.entry.room][1],
     ]
-    expect bookings[row] == cells + copied_cells(calendar.copied_event_columns, row)
+    expect bookings[at] == cells + copied_cells(calendar.copied_event_columns, stay.row)
   }
 }
 
 // The seed chooses how the calendar is typed, which mustn't change the output.
-test "the output matches the model" (calendar: Calendar, seed: u32) with scenarios {
+fn expect_model(calendar: Calendar, repeats: Repeats?, seed: u32) {
+  stays = stays_of(calendar, repeats)
   var typist = random.new(seed)
   rooms_in = calendar.room_file(edit typist)
-  events_in = calendar.event_file(edit typist)
+  events_in = calendar.event_file(repeats, edit typist)
   scenarios.run(
     main.main,
     autostart: false,
     files: [("rooms", rooms_in.bytes), ("events", events_in.bytes)],
     () => {
       run = run_command("rooms events --out new")
+      too_late = count_too_late(calendar, repeats, stays)
+      if too_late > 0 {
+        expect run.exit_code == 2 and run.stdout == "" and run.stderr.count("\n") == too_late
+        expect read_file("new/bookings.csv") is none
+        return
+      }
+
       expect run.stderr == ""
       rooms = saved_rows("rooms.csv", ["room", "resources"], calendar.room_details(none))
       resources = saved_rows("resources.csv", ["resource", "rooms"])
       expect_rooms(calendar, rooms, resources)
-      expect_bookings(calendar, rooms)
+      expect_bookings(calendar, stays, rooms)
 
-      totals =
-        "Rooms: {room_count}\nResources: {resources.size}\nBookings: {calendar.entries.size}\n"
-      lists = expected_lists(calendar)
+      totals = "Rooms: {room_count}\nResources: {resources.size}\nBookings: {stays.size}\n"
+      lists = expected_lists(calendar, stays)
       expect run.stdout == totals + lists
       expect read_file("new/report.txt") == run.stdout
       expect run.exit_code == if lists.count(": 0\n") == 4 { 0 } else { 1 }
     },
   )
+}
+
+test "the output matches the model" (calendar: Calendar, seed: u32) with scenarios {
+  expect_model(calendar, none, seed)
+}
+
+test "the output matches the model when events repeat" (
+  calendar: Calendar,
+  repeats: Repeats,
+  seed: u32,
+) with scenarios {
+  expect_model(calendar, repeats, seed)
 }
