@@ -445,10 +445,10 @@ fn repeated_ids(rows: [Row]) -> List<Mistake> {
 // Rows with different ids can still give two bookings the same one, since a series adds `@` and a
 // date to its own. Rows that have the same id are left to `repeated_ids`, which names them once.
 fn repeated_booking_ids(booked: [Booking], rows: [Row]) -> List<Mistake> {
+  if not booked.any(booking => booking.event.is_repeated) { return [] }
   var first_rows = Map<Text, Size>(), mistakes = List<Mistake>()
   for booking in booked {
     id = booking.event.id
-    if not id.has('@') { continue }
     row = rows[booking.event.row]
     earlier = rows[first_rows.get_or_insert(id, booking.event.row)]
     if earlier.cells[0] != row.cells[0] {
