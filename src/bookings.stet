@@ -25,9 +25,24 @@ pub fn Event.day(self) -> DayNumber {
   @advertised.start.floor_div(86_400)
 }
 
+pub spec fn dated_id(id: [u8], day: Int) -> [u8] {
+  id + "@" + time.date_text(time.date_of_epoch_day(day))
+}
+
+pub proof fn dates_have_own_ids(id: Text, a: DayNumber, b: DayNumber) {
+  claim if dated_id(id, a) == dated_id(id, b) { a == b }
+
+  time.date_text_round_trip(time.date_of_epoch_day(a), "")
+  time.date_text_round_trip(time.date_of_epoch_day(b), "")
+  time.date_round_trip_from_day(a)
+  time.date_round_trip_from_day(b)
+  prove dated_id(id, a)[id.size + 1..] == time.date_text(time.date_of_epoch_day(a))
+  prove dated_id(id, b)[id.size + 1..] == time.date_text(time.date_of_epoch_day(b))
+}
+
 // It differs from `original` only in its date, which its id ends with.
 pub spec fn Event.is_repeat_of(self, original: Event) -> Bool {
-  @id.bytes == original.id.bytes + "@" + time.date_text(time.date_of_epoch_day(@day()))
+  @id.bytes == dated_id(original.id, @day())
     and @advertised.start.floor_mod(86_400) == original.advertised.start.floor_mod(86_400)
     and @advertised.end - @advertised.start == original.advertised.end - original.advertised.start
     and @title == original.title

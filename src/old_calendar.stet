@@ -1,8 +1,10 @@
 // Reads the old calendar's two files. A file with any mistake is refused whole, since a skipped
 // row would be a lost conflict or a lost event.
+part proofs/booking_ids
+
 import time { DayNumber }
 import unicode
-import ./bookings { Booking, Event, Span }
+import ./bookings { Booking, Event, Span, dated_id, dates_have_own_ids }
 import ./rooms { Room, RoomId }
 import ./series { are_by_row_and_date }
 import ./sheet { Mistake, Row, Sheet, is_sheet_of, records_in }
@@ -340,10 +342,10 @@ spec fn is_booked_from(booking: Booking, row: Row, room_table: RoomTable) -> Boo
   }
 }
 
-spec fn calls_for(row: Row, day: DayNumber, room_table: RoomTable) -> Bool {
-  any event: Event {
-    is_from(event, row, room_table) and series_of(row).call_for(event, day)
-  }
+spec fn calls_for(row: Row, day: DayNumber) -> Bool {
+  row.cells is [_, _, _, start, ..]
+    and wall_clock.parse(start) is some(first)
+    and series_of(row).call_for(first.floor_div(86_400), day)
 }
 
 // There's exactly one booking for each date of each row, and no other.
@@ -352,13 +354,15 @@ spec fn are_booked_from(bookings: [Booking], rows: [Row], room_table: RoomTable)
     and (every booking in bookings {
       rows.get(booking.event.row) is some(row) and is_booked_from(booking, row, room_table)
     })
-    and every at, row in rows {
-      every day: DayNumber {
-        if calls_for(row, day, room_table) {
-          any booking in bookings { booking.event.row == at and booking.event.day() == day }
-        }
-      }
+    and every at, row in rows { has_each_date(bookings, at, row) }
+}
+
+spec fn has_each_date(bookings: [Booking], position: Int, row: Row) -> Bool {
+  (any booking in bookings { booking.event.row == position }) and every day: DayNumber {
+    if calls_for(row, day) {
+      any booking in bookings { booking.event.row == position and booking.event.day() == day }
     }
+  }
 }
 
 // The row describes an event that has an id, and that can be booked on each of its dates.
@@ -374,31 +378,69 @@ spec fn have_distinct_ids(rows: [Row]) -> Bool {
   }
 }
 
-// Two of the rows would each have a booking with the same id.
-spec fn give_one_id_twice(rows: [Row], room_table: RoomTable) -> Bool {
-  any j in 0..rows.size {
-    any i in 0..j { give_same_id(rows[i], rows[j], room_table) }
+// No two of the rows would each have a booking with the same id.
+spec fn give_distinct_ids(rows: [Row]) -> Bool {
+  every j in 0..rows.size {
+    every i in 0..j { have_no_id_in_common(rows[i], rows[j]) }
   }
 }
 
-spec fn give_same_id(row: Row, other: Row, room_table: RoomTable) -> Bool {
-  any a: Booking {
-    is_booked_from(a, row, room_table) and any b: Booking {
-      is_booked_from(b, other, room_table) and a.event.id == b.event.id
+spec fn have_no_id_in_common(row: Row, other: Row) -> Bool {
+  opaque
+
+  every a: DayNumber {
+    every b: DayNumber {
+      if calls_for(row, a) and calls_for(other, b) { id_on(row, a) != id_on(other, b) }
+    }
+  }
+}
+
+spec fn id_on(row: Row, day: DayNumber) -> [u8] {
+  id = row.cells.first() else return []
+  if series_of(row).repeat == "" { id.bytes } else { dated_id(id, day) }
+}
+
+spec fn have_own_ids(booked: [Booking]) -> Bool {
+  every at, booking in booked {
+    every earlier in 0..at { booked[earlier].event.id != booking.event.id }
+  }
+}
+
+// What `repeated_booking_ids` looks for isn't there.
+spec fn share_ids_only_as_rows_do(booked: [Booking], rows: [Row]) -> Bool {
+  (every booking in booked { not booking.event.is_repeated }) or every j in 0..booked.size {
+    every i in 0..j {
+      (a, b) = (booked[i].event, booked[j].event)
+      a.id != b.id
+        or (rows.get(a.row) is some(x)
+          and rows.get(b.row) is some(y)
+          and x.cells.first() == y.cells.first())
     }
   }
 }
 
 fn book_all(rows: [Row], room_table: RoomTable) -> List<Booking> {
   // No event is dropped or moved.
-  claim if succeeds { are_booked_from(result, rows, room_table) }
+  claim if succeeds {
+    are_booked_from(result, rows, room_table) and have_own_ids(result)
+  }
+
   claim succeeds
     == (have_distinct_ids(rows)
       and (every row in rows { is_bookable(row, room_table) })
-      and not give_one_id_twice(rows, room_table))
+      and give_distinct_ids(rows))
 
   var booked = List<Booking>(), mistakes = repeated_ids(rows)
   for done, row in rows {
+    invariant are_by_row_and_date(booked)
+    invariant every booking in booked {
+      booking.event.row < done and is_booked_from(booking, rows[booking.event.row], room_table)
+    }
+
+    invariant if mistakes.is_empty() {
+      every at in 0..done { has_each_date(booked, at, rows[at]) }
+    }
+
     invariant if have_distinct_ids(rows) and every each in rows { is_bookable(each, room_table) } {
       mistakes.is_empty()
     }
@@ -413,6 +455,14 @@ fn book_all(rows: [Row], room_table: RoomTable) -> List<Booking> {
     }
 
     booked.append(own)
+  }
+
+  prove if mistakes.is_empty() {
+    have_own_ids(booked) == share_ids_only_as_rows_do(booked, rows)
+      and have_own_ids(booked) == give_distinct_ids(rows)
+  } by {
+    both_checks_are_enough(booked, rows, room_table)
+    ids_repeat_as_rows_say(booked, rows, room_table)
   }
 
   sheet.refuse_if_any(mistakes + repeated_booking_ids(booked, rows))
@@ -445,9 +495,23 @@ fn repeated_ids(rows: [Row]) -> List<Mistake> {
 // Rows with different ids can still give two bookings the same one, since a series adds `@` and a
 // date to its own. Rows that have the same id are left to `repeated_ids`, which names them once.
 fn repeated_booking_ids(booked: [Booking], rows: [Row]) -> List<Mistake> {
+  proved require every booking in booked { booking.event.row < rows.size }
+  claim result.is_empty() == share_ids_only_as_rows_do(booked, rows)
+
   if not booked.any(booking => booking.event.is_repeated) { return [] }
   var first_rows = Map<Text, Size>(), mistakes = List<Mistake>()
-  for booking in booked {
+  for done, booking in booked {
+    invariant every key, at in first_rows {
+      any i in 0..done { booked[i].event.id == key and booked[i].event.row == at }
+    }
+
+    invariant if mistakes.is_empty() {
+      every i in 0..done {
+        first_rows.get(booked[i].event.id) is some(at)
+          and rows[at].cells.first() == rows[booked[i].event.row].cells.first()
+      }
+    }
+
     id = booking.event.id
     row = rows[booking.event.row]
     earlier = rows[first_rows.get_or_insert(id, booking.event.row)]
@@ -464,6 +528,10 @@ fn book(row: Row, position: Size, room_table: RoomTable) -> List<Booking> {
     every booking in result {
       booking.event.row == position and is_booked_from(booking, row, room_table)
     }
+  }
+
+  claim if succeeds {
+    are_by_row_and_date(result) and has_each_date(result, position, row)
   }
 
   claim succeeds == is_bookable(row, room_table)

@@ -34,27 +34,27 @@ spec fn Cells.are_valid(self, first: Int) -> Bool {
     and @has_date(first, first)
     and count_due(repeat, first, time.epoch_day(until)) <= 2000
     and (every part in @exceptions.split(';').list() {
-      unicode.trim(part) == "" or any day: DayNumber {
-        is_spelling_of(unicode.trim(part), day) and @has_date(first, day)
-      }
+      unicode.trim(part) == ""
+        or (time.parsed_date(unicode.trim(part)) is some(date)
+          and @has_date(first, time.epoch_day(date)))
     })
     and any day: DayNumber { @keeps(first, day) }
 }
 
-// The event, as its row gives it, is to have a booking on that day.
-pub spec fn Cells.call_for(self, event: Event, day: Int) -> Bool {
-  if @repeat == "" { day == event.day() } else { @keeps(event.day(), day) }
+// A row that starts on `first` is to have a booking on `day`.
+pub spec fn Cells.call_for(self, first: Int, day: Int) -> Bool {
+  if @repeat == "" { day == first } else { @keeps(first, day) }
 }
 
 pub spec fn Cells.give(self, event: Event, booking: Booking) -> Bool {
-  @call_for(event, booking.event.day())
+  @call_for(event.day(), booking.event.day())
     and if @repeat == "" { booking.event == event } else { booking.event.is_repeat_of(event) }
 }
 
 pub spec fn Cells.suit(self, event: Event) -> Bool {
   (if @repeat == "" { @until == "" and @exceptions == "" } else { @are_valid(event.day()) })
     and every day: DayNumber {
-      if @call_for(event, day) { event.fits_on(day) }
+      if @call_for(event.day(), day) { event.fits_on(day) }
     }
 }
 
@@ -77,7 +77,7 @@ pub fn Cells.book(self, take event: Event) -> List<Booking> {
 
   claim if succeeds {
     every day: DayNumber {
-      if @call_for(old event, day) {
+      if @call_for(old event.day(), day) {
         any booking in result { booking.event.day() == day }
       }
     }
@@ -125,18 +125,39 @@ fn Cells.remaining_dates(self, first: DayNumber) -> List<DayNumber> {
 
   days = repeat.dates(first, until.day_number())
     else fail Problem { message: "the series has more than {max_dates.with_commas()} dates" }
+  prove every day: DayNumber { days.has(day) == @has_date(first, day) }
   excepted = read_exceptions(@exceptions, days)
   remaining = days.filter(day => not excepted.has(day))
   if remaining.is_empty() {
     fail Problem { message: "every date of the series is excepted" }
   }
 
+  prove @keeps(first, remaining[0])
   remaining
 }
 
+spec fn is_blank_or_among(entry: Str, days: [DayNumber]) -> Bool {
+  entry == "" or (time.parsed_date(entry) is some(date) and days.has(date.day_number()))
+}
+
 fn read_exceptions(cell: Str, days: [DayNumber]) -> Set<DayNumber> {
+  claim succeeds
+    == every part in cell.split(';').list() { is_blank_or_among(unicode.trim(part), days) }
+  claim if succeeds {
+    every day: DayNumber { result.has(day) == lists(cell, day) }
+  }
+
+  parts = cell.split(';').list()
   var excepted = Set<DayNumber>(), strays = Set<Text>()
-  for part in cell.split(';') {
+  for done, part in parts {
+    invariant strays.is_empty()
+      == every at in 0..done { is_blank_or_among(unicode.trim(parts[at]), days) }
+    invariant if strays.is_empty() {
+      every day: DayNumber {
+        excepted.has(day) == any at in 0..done { is_spelling_of(unicode.trim(parts[at]), day) }
+      }
+    }
+
     entry = unicode.trim(part)
     if entry.is_empty() { continue }
     if Date.parse(entry) is some(date) and days.has(date.day_number()) {

@@ -107,6 +107,7 @@ pub fn parse(
   guarded: [Str] = [],
   optional: [Str] = [],
 ) -> Sheet {
+  proved require not optional.has("")
   claim if succeeds {
     records_in(bytes) is some(records) and is_sheet_of(result, records, known, optional)
   }
@@ -254,6 +255,7 @@ fn find_columns(
   guarded: [Str],
   optional: [Str],
 ) -> Layout {
+  proved require not optional.has("")
   claim if succeeds { is_layout_of(result, header, known, optional) }
 
   var layout = Layout { known: [], details: [], unnamed: [] }
