@@ -31,13 +31,6 @@ pub spec fn dated_id(id: [u8], day: Int) -> [u8] {
 
 pub proof fn dates_have_own_ids(id: Text, a: DayNumber, b: DayNumber) {
   claim if dated_id(id, a) == dated_id(id, b) { a == b }
-
-  time.date_text_round_trip(time.date_of_epoch_day(a), "")
-  time.date_text_round_trip(time.date_of_epoch_day(b), "")
-  time.date_round_trip_from_day(a)
-  time.date_round_trip_from_day(b)
-  prove dated_id(id, a)[id.size + 1..] == time.date_text(time.date_of_epoch_day(a))
-  prove dated_id(id, b)[id.size + 1..] == time.date_text(time.date_of_epoch_day(b))
 }
 
 // It differs from `original` only in its date, which its id ends with.

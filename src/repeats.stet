@@ -67,11 +67,6 @@ pub spec fn count_due(repeat: Repeat, first: Int, until: Int) -> Int {
   range_list(first, until + 1).count(day => is_due(repeat, first, day))
 }
 
-proof fn count_only_grows(repeat: Repeat, first: Int, day: Int, until: Int) {
-  require first <= day <= until
-  claim count_due(repeat, first, day) <= count_due(repeat, first, until)
-}
-
 pub spec fn are_rising(days: [DayNumber]) -> Bool {
   every j in 0..days.size {
     every i in 0..j { days[i] < days[j] }
@@ -93,8 +88,6 @@ pub fn Repeat.dates(self, first: DayNumber, until: DayNumber) -> List<DayNumber>
     invariant days.size == count_due(self, first, day - 1) and days.size <= max_dates
 
     if not @falls_on(first, day) { continue }
-    prove count_due(self, first, day) == days.size + 1
-    proof count_only_grows(self, first, day, until)
     if days.size == max_dates { return none }
     days.push(day)
   }

@@ -24,8 +24,6 @@ proof fn both_checks_are_enough(booked: [Booking], rows: [Row], room_table: Room
     }
   } by {
     (a, b) = (booked[i].event, booked[j].event)
-    id_is_from_row(booked[i], rows[a.row], room_table)
-    id_is_from_row(booked[j], rows[b.row], room_table)
     dates_have_own_ids(rows[a.row].cells[0], a.day(), b.day())
   }
 }
@@ -57,8 +55,6 @@ proof fn each_id_is_booked(
   claim any booking in booked {
     booking.event.row == at and booking.event.id.bytes == id_on(rows[at], day)
   }
-
-  prove has_each_date(booked, at, rows[at])
 
   if booked.first_where(each => each.event.row == at and each.event.day() == day) is some(found) {
     id_is_from_row(found, rows[at], room_table)
