@@ -28,7 +28,8 @@ example/converted/ has what that writes. Part of its report:
 ## What it reads
 
 Two comma-separated UTF-8 files, each with a header row and these columns, in any order. Only a
-room's `setup` and `cleanup` may be left out. Any other column is copied to the output.
+room's `setup` and `cleanup`, and an event's `repeat`, `until` and `except`, may be left out. Any
+other column is copied to the output.
 
 | File | Column | Holds |
 |-|-|-|
@@ -38,14 +39,44 @@ room's `setup` and `cleanup` may be left out. Any other column is copied to the 
 | events | `id`, `title`, `room` | An id that no other event has, any title, and one room from the table. |
 | | `start`, `end` | The advertised local times, as in `2027-03-04 14:30`. |
 | | `setup`, `cleanup` | Whole minutes before and after. A blank takes the room's. A number stands, even if it's 0 or less than the room's. |
+| | `repeat`, `until`, `except` | Blank for a single event. For a series, see below. They aren't copied. |
 
 The room table is refused if a heading isn't `blocks`, `setup` or `cleanup`, but would be without its
 spaces, hyphens, underscores and digits 0 to 9, in any case. So `blocks 2`, `Set up` and `clean-up`
-are refused. That's the only check: any other heading, such as `setup notes`, `setup (min)` or a
+are refused. The events file has the same rule for `repeat`, `until` and `except`. That's the only
+check: any other heading, such as `setup notes`, `setup (min)`, `repeats`, `exceptions` or a
 misspelled `claenup`, is copied with no effect and no warning.
 
 Don't use `"` as a ditto mark. CSV takes all that's between two quotes for one cell, so a file is
 refused if a quoted cell seems to have another row inside it.
+
+## Repeating events
+
+    id,title,room,start,end,setup,cleanup,repeat,until,except
+    S1,Story time,Hall,2027-03-04 10:00,2027-03-04 11:00,,,weekly,2027-04-01,2027-03-18
+
+That row becomes four bookings, from `S1@2027-03-04` to `S1@2027-04-01`. Each has the row's time of
+day, length, title, room, setup, cleanup and copied cells.
+
+| `repeat`, in any case | Its dates, from that of `start` |
+|-|-|
+| `daily`, `weekly` | Every day, or every seventh. |
+| `every 2 weeks` | Any number of weeks apart, from 1 to 52. |
+| `monthly` | The same day of each month. A month without that day is skipped. |
+| `last Friday` | That day of each month, which the start has to be. It may be the `first`, `second`, `third`, `fourth` or `last` of any weekday. |
+
+`until` is the last date on which a booking may be advertised to start, and every series needs one.
+`except` lists dates of the series to leave out, separated by semicolons. A series may have up to
+2,000 dates before exceptions, and needs at least one after them. No two bookings may have one id.
+
+Within each list, the report gathers the pairs that come from the same rows. Its headings still
+count every pair.
+
+    Clashes newly exposed by setup and cleanup: 2
+      S1@2027-03-04 and C@2027-03-04 overlap 2027-03-04 11:00 to 11:30
+        S1@2027-03-04 "Story time" in Hall, 2027-03-04 10:00 to 11:00, setup 30 min, cleanup 30 min
+        C@2027-03-04 "Chess" in East, 2027-03-04 11:00 to 12:00, setup 0 min, cleanup 0 min
+        also S1@2027-03-11 and C@2027-03-11 overlap 2027-03-11 11:00 to 11:30
 
 ## What it writes
 
@@ -56,7 +87,7 @@ is replaced by a new one, so it doesn't keep its group or access list.
 |-|-|
 | resources.csv | Each resource (R1, R2, …) and the rooms that use it. |
 | rooms.csv | Each room and the resources that a booking of it takes. |
-| bookings.csv | Each event, in its original order, with `reserved_start`, `reserved_end` and `resources`. |
+| bookings.csv | Each booking, in order of row and then of date, with `reserved_start`, `reserved_end` and `resources`. |
 | report.txt | The printed report: one-way restrictions, newly exposed clashes, clashes that were already in the advertised times, and bookings that overlap across a one-way restriction. |
 
 The CSV files are for importing, so cells aren't guarded against a spreadsheet taking them for formulas.
@@ -68,13 +99,19 @@ The CSV files are for importing, so cells aren't guarded against a spreadsheet t
   Noticing rows that stray quotes have turned into one cell is only tested.
 - Each row of the table becomes one room, in order, which blocks exactly the rooms that the row names,
   and has the row's setup and cleanup, or none where the cell is blank or the column isn't there.
-- Each event's row becomes one booking, in order, with that row's id, title, room, advertised times,
+- Each single event's row becomes one booking, with that row's id, title, room, advertised times,
   setup, cleanup and copied cells. Where its setup or its cleanup is blank, it has that of its own
-  room. No two bookings have the same id.
+  room. A missing `repeat`, `until` or `except` counts as blank, and those three aren't copied.
+- A series becomes exactly one booking for each of its dates that isn't excepted. Each is what the
+  single event would be, with the same time of day and length, but on that date and with `@` and the
+  date after its id. Telling which kind of repeat the words in `repeat` name is only tested.
+- Bookings are in order of row and then of date, every row has at least one, and no two have the
+  same id.
 - A time is accepted exactly when it shows a real date and time in one of the allowed forms, and
   it's read as the time that it shows.
 - The check of the rows' values refuses them only if a room's name, a blocked room, an id, an event's
-  room, a time or a number of minutes breaks a rule.
+  room, a time, a number of minutes, `repeat`, `until` or `except` breaks a rule. A series with more
+  than 2,000 dates, none left, a start that doesn't fit or an exception that isn't its own is refused.
 
 **Proved about converting:**
 - Two different rooms share a resource exactly when the table says that they block each other both
@@ -95,6 +132,7 @@ The CSV files are for importing, so cells aren't guarded against a spreadsheet t
 - Saving starts only after both files are accepted, and is given just what was read and converted.
   Nothing else writes a file. A run with `--out` can't finish without saving.
 - The code that writes the report is given all that was read and found, with or without `--out`.
+- Putting the pairs in order by their groups loses none, and repeats none.
 - A run that finishes is judged to have nothing to review exactly when nothing was found.
 
 **Where the proofs stop:** they say nothing about a run that panics or runs out of memory. They take
@@ -102,13 +140,14 @@ the word of Stet's libraries for what CSV and dates are, what counts as a space,
 are the same.
 
 **Only tested:**
-- The report's text, including that it prints all that was found, and the order of the one-way
-  restrictions within one row.
+- The report's text, including that it prints all that was found, which pairs it gathers and in what
+  order, and the order of the one-way restrictions within one row.
+- Which words `repeat` takes, and which kind of repeat each names.
 - resources.csv, and that resources are few.
 - That a good file gets past the checks of its header, shape and quotes, and the words and line
   numbers of mistakes.
 - That a heading is refused if it's repeated or reserved, or only resembles `blocks`, `setup` or
-  `cleanup` in the room table.
+  `cleanup` in the room table, or `repeat`, `until` or `except` among the events.
 - That two stray quotes are noticed, wherever they are. They can be missed if the rows between them
   have other mistakes too.
 - That the named files are the ones read, that each text is saved under the right name, and the
@@ -120,7 +159,9 @@ are the same.
 The command's files and its whole report are compared with a slow model on generated calendars of 5
 rooms and up to 12 events. Those cross midnights, leap days and new years, have seconds, take minutes
 from rooms and from events, and are typed with their columns in any order and with copied ones among
-them. A script converts 201,600 events in 300 rooms, which takes about half a second and 170 MB.
+them. They're drawn with and without series, of each kind and with exceptions. A script converts
+201,600 events in 300 rooms, which takes about half a second and 180 MB. Another converts 100 series
+of 2,000 dates, and compares its bookings and pairs with those of the same calendar typed row by row.
 
 **Checked at run time:** indexes and arithmetic that aren't proved safe, and that the program reads
 only the two files and writes only the folder that it's given.
