@@ -13,7 +13,6 @@ None.
 7. The output appears whole or not at all, and never replaces a file.
 8. A series becomes exactly one booking for each of its dates that isn't excepted, each with the advertised time of day and length, and no two bookings share an id.
 9. The report names exactly the pairs, each once and in the same list, that it would if every booking were typed as its own row.
-10. Series change nothing for an events file with no heading that is or resembles `repeat`, `until` or `except`.
 
 ## Other rules
 - Both the old calendar's files and the new system's are CSV, with the columns that README.md gives. A file needn't end in a line break.
