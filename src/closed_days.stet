@@ -39,6 +39,14 @@ fn read_ends(entry: Str) -> (DayNumber, DayNumber)? {
 
 pub fn always_open() -> ClosedDays { ClosedDays { closures: [] } }
 
+pub fn ClosedDays.is_empty(self) -> Bool { @closures.is_empty() }
+
+pub spec fn ClosedDays.include(self, day: Int) -> Bool {
+  any closure in @closures { closure.first <= day <= closure.last }
+}
+
 pub fn ClosedDays.has(self, day: DayNumber) -> Bool {
+  claim result == @include(day)
+
   @closures.any(closure => closure.first <= day <= closure.last)
 }

@@ -6,6 +6,7 @@ import io
 import printf
 import system
 import ./bookings { Booking }
+import ./closed_days
 import ./conversion { Conversion }
 import ./new_system
 import ./old_calendar { RoomTable, Schedule }
@@ -17,7 +18,7 @@ const program = "room-conflicts"
 
 // Both files were accepted, and these are all of the rooms and bookings that were read from them.
 spec fn were_read(rooms: [Room], bookings: [Booking]) -> Bool {
-  any old_calendar.read_events(_, known) returned schedule {
+  any old_calendar.read_events(_, known, _) returned schedule {
     identical(known.rooms, rooms)
       and identical(schedule.bookings, bookings)
       and any old_calendar.read_rooms(_) returned found { identical(found, known) }
@@ -34,14 +35,17 @@ spec fn was_made(converted: Conversion, rooms: [Room], bookings: [Booking]) -> B
 
 // The harm: a run without --out says that all is well, having looked at only part of the calendar.
 claim before conversion.convert(rooms, bookings) { were_read(rooms, bookings) }
-claim before report.write(rooms, bookings, converted, _) { was_made(converted, rooms, bookings) }
+
+claim before report.write(rooms, schedule, converted, _) {
+  was_made(converted, rooms, schedule.bookings)
+}
 
 // Nothing is written unless both files were accepted, and then it's all of what was read from them.
 claim never uses files except [io.read, save]
 
 claim before save(_, room_table, schedule, converted) {
   (any old_calendar.read_rooms(_) returned found { identical(found, room_table) })
-    and (any old_calendar.read_events(_, known) returned found {
+    and (any old_calendar.read_events(_, known, _) returned found {
       identical(known, room_table) and identical(found, schedule)
     })
     and was_made(converted, room_table.rooms, schedule.bookings)
@@ -54,10 +58,12 @@ data Options {
   // until and except
   events: cli.File,
   out: cli.File?,  // a new folder for the rooms and bookings; without it, only report
+  // dates for series to skip, as in 2027-11-25,2027-12-24..2027-12-31
+  closed: List<Text>,
 }
 
 Options is cli.Cli {
-  rooms as "ROOMS", events as "EVENTS", out as "-o --out FOLDER"
+  rooms as "ROOMS", events as "EVENTS", out as "-o --out FOLDER", closed as "--closed DATES"
 }
 
 table Outcome   | exit_code: u8 {
@@ -97,7 +103,7 @@ fn save(folder: cli.File, room_table: RoomTable, schedule: Schedule, converted: 
     tree.add_file("resources.csv", fill: add => add(new_system.resources_file(rooms, plan)))
     tree.add_file("rooms.csv", fill: add => add(new_system.rooms_file(room_table, plan)))
     tree.add_file("bookings.csv", fill: add => add(new_system.bookings_file(schedule, rooms, plan)))
-    tree.add_file("report.txt", fill: add => report.write(rooms, schedule.bookings, converted, add))
+    tree.add_file("report.txt", fill: add => report.write(rooms, schedule, converted, add))
   }) catch e {
     reason = if is_named_indirectly(folder) {
       "give a new or empty folder by its own name"
@@ -138,12 +144,19 @@ fn run(options: Options) -> Outcome {
     result.exit_code <= 1 and (options.out is none or save returned _)
   }
 
+  closed = closed_days.parse(options.closed) catch e {
+    fail Stop {
+      outcome: :bad_input,
+      lines: e.messages.map(message => "{program}: --closed: {message}"),
+    }
+  }
+
   room_table = load(options.rooms, bytes => old_calendar.read_rooms(bytes))
-  schedule = load(options.events, bytes => old_calendar.read_events(bytes, room_table))
+  schedule = load(options.events, bytes => old_calendar.read_events(bytes, room_table, closed))
   converted = conversion.convert(room_table.rooms, schedule.bookings)
   if options.out is some(folder) { save(folder, room_table, schedule, converted) }
 
-  io.with_stdout(add => report.write(room_table.rooms, schedule.bookings, converted, add)) catch e {
+  io.with_stdout(add => report.write(room_table.rooms, schedule, converted, add)) catch e {
     fail Stop {
       outcome: :output_failed,
       lines: ["{program}: the report is incomplete: {e.unquoted()}"],

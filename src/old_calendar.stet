@@ -5,8 +5,9 @@ part proofs/booking_ids
 import time { DayNumber }
 import unicode
 import ./bookings { Booking, Event, Span, dated_id, dates_have_own_ids }
+import ./closed_days { ClosedDays }
 import ./rooms { Room, RoomId }
-import ./series { are_by_row_and_date }
+import ./series { Booked, are_by_row_and_date }
 import ./sheet { Mistake, Row, Sheet, is_sheet_of, records_in }
 import ./wall_clock { Minutes, WallTime }
 
@@ -31,7 +32,11 @@ fn RoomTable.find(self, name: Str) -> RoomId? {
   @ids.get(unicode.name_key(name))
 }
 
-pub data Schedule { bookings: List<Booking>, detail_columns: List<Text> }
+pub data Schedule {
+  bookings: List<Booking>,
+  detail_columns: List<Text>,
+  skipped: Size?,  // how many more would have been on closed days, or none if no day is closed
+}
 
 fn mistake(row: Row, message: Str) -> Mistake { Mistake { line: row.line, message } }
 
@@ -260,7 +265,12 @@ fn room_minutes(row: Row, name: Str, column: Size?, edit mistakes: List<Mistake>
 }
 
 // The schedule has the bookings of each of the file's records after the header, in order.
-pub spec fn Schedule.is_read_from(self, records: [List<Text>], room_table: RoomTable) -> Bool {
+pub spec fn Schedule.is_read_from(
+  self,
+  records: [List<Text>],
+  room_table: RoomTable,
+  closed: ClosedDays,
+) -> Bool {
   any file: Sheet {
     is_sheet_of(
       file,
@@ -268,14 +278,18 @@ pub spec fn Schedule.is_read_from(self, records: [List<Text>], room_table: RoomT
       ["id", "title", "room", "start", "end", "setup", "cleanup", "repeat", "until", "except"],
       optional: ["repeat", "until", "except"],
     )
-      and are_booked_from(@bookings, file.rows, room_table)
+      and are_booked_from(@bookings, file.rows, room_table, closed)
       and @detail_columns == file.detail_columns
   }
 }
 
-pub fn read_events(bytes: [u8], room_table: RoomTable) -> Schedule {
+pub fn read_events(
+  bytes: [u8],
+  room_table: RoomTable,
+  closed: ClosedDays = closed_days.always_open(),
+) -> Schedule {
   claim if succeeds {
-    records_in(bytes) is some(records) and result.is_read_from(records, room_table)
+    records_in(bytes) is some(records) and result.is_read_from(records, room_table, closed)
   }
 
   // The harm: an event goes missing, here or in an import that keeps one booking for each id.
@@ -301,7 +315,9 @@ pub fn read_events(bytes: [u8], room_table: RoomTable) -> Schedule {
   )
 
   file.refuse_hidden_rows(row => looks_like_event(row.cells, room_table))
-  Schedule { bookings: book_all(file.rows, room_table), detail_columns: file.detail_columns }
+  booked = book_all(file.rows, room_table, closed)
+  skipped = if closed.is_empty() { none } else { booked.skipped }
+  Schedule { bookings: booked.bookings, detail_columns: file.detail_columns, skipped }
 }
 
 fn looks_like_event(cells: [Text], room_table: RoomTable) -> Bool {
@@ -336,39 +352,51 @@ spec fn series_of(row: Row) -> series.Cells {
   series.Cells { repeat, until, exceptions }
 }
 
-spec fn is_booked_from(booking: Booking, row: Row, room_table: RoomTable) -> Bool {
+spec fn is_booked_from(
+  booking: Booking,
+  row: Row,
+  room_table: RoomTable,
+  closed: ClosedDays,
+) -> Bool {
   any event: Event {
-    is_from(event, row, room_table) and series_of(row).give(event, booking)
+    is_from(event, row, room_table) and series_of(row).give(event, booking, closed)
   }
 }
 
-spec fn calls_for(row: Row, day: DayNumber) -> Bool {
+spec fn calls_for(row: Row, day: DayNumber, closed: ClosedDays) -> Bool {
   row.cells is [_, _, _, start, ..]
     and wall_clock.parse(start) is some(first)
-    and series_of(row).call_for(first.floor_div(86_400), day)
+    and series_of(row).call_for(first.floor_div(86_400), day, closed)
 }
 
 // There's exactly one booking for each date of each row, and no other.
-spec fn are_booked_from(bookings: [Booking], rows: [Row], room_table: RoomTable) -> Bool {
+spec fn are_booked_from(
+  bookings: [Booking],
+  rows: [Row],
+  room_table: RoomTable,
+  closed: ClosedDays,
+) -> Bool {
   are_by_row_and_date(bookings)
     and (every booking in bookings {
-      rows.get(booking.event.row) is some(row) and is_booked_from(booking, row, room_table)
+      rows.get(booking.event.row) is some(row) and is_booked_from(booking, row, room_table, closed)
     })
-    and every at, row in rows { has_each_date(bookings, at, row) }
+    and every at, row in rows { has_each_date(bookings, at, row, closed) }
 }
 
-spec fn has_each_date(bookings: [Booking], position: Int, row: Row) -> Bool {
+spec fn has_each_date(bookings: [Booking], position: Int, row: Row, closed: ClosedDays) -> Bool {
   (any booking in bookings { booking.event.row == position }) and every day: DayNumber {
-    if calls_for(row, day) {
+    if calls_for(row, day, closed) {
       any booking in bookings { booking.event.row == position and booking.event.day() == day }
     }
   }
 }
 
 // The row describes an event that has an id, and that can be booked on each of its dates.
-spec fn is_bookable(row: Row, room_table: RoomTable) -> Bool {
+spec fn is_bookable(row: Row, room_table: RoomTable, closed: ClosedDays) -> Bool {
   any event: Event {
-    is_from(event, row, room_table) and not event.id.is_empty() and series_of(row).suit(event)
+    is_from(event, row, room_table)
+      and not event.id.is_empty()
+      and series_of(row).suit(event, closed)
   }
 }
 
@@ -379,18 +407,20 @@ spec fn have_distinct_ids(rows: [Row]) -> Bool {
 }
 
 // No two of the rows would each have a booking with the same id.
-spec fn give_distinct_ids(rows: [Row]) -> Bool {
+spec fn give_distinct_ids(rows: [Row], closed: ClosedDays) -> Bool {
   every j in 0..rows.size {
-    every i in 0..j { have_no_id_in_common(rows[i], rows[j]) }
+    every i in 0..j { have_no_id_in_common(rows[i], rows[j], closed) }
   }
 }
 
-spec fn have_no_id_in_common(row: Row, other: Row) -> Bool {
+spec fn have_no_id_in_common(row: Row, other: Row, closed: ClosedDays) -> Bool {
   opaque
 
   every a: DayNumber {
     every b: DayNumber {
-      if calls_for(row, a) and calls_for(other, b) { id_on(row, a) != id_on(other, b) }
+      if calls_for(row, a, closed) and calls_for(other, b, closed) {
+        id_on(row, a) != id_on(other, b)
+      }
     }
   }
 }
@@ -419,54 +449,58 @@ spec fn share_ids_only_as_rows_do(booked: [Booking], rows: [Row]) -> Bool {
   }
 }
 
-fn book_all(rows: [Row], room_table: RoomTable) -> List<Booking> {
+fn book_all(rows: [Row], room_table: RoomTable, closed: ClosedDays) -> Booked {
   // No event is dropped or moved.
   claim if succeeds {
-    are_booked_from(result, rows, room_table) and have_own_ids(result)
+    are_booked_from(result.bookings, rows, room_table, closed) and have_own_ids(result.bookings)
   }
 
   claim succeeds
     == (have_distinct_ids(rows)
-      and (every row in rows { is_bookable(row, room_table) })
-      and give_distinct_ids(rows))
+      and (every row in rows { is_bookable(row, room_table, closed) })
+      and give_distinct_ids(rows, closed))
 
-  var booked = List<Booking>(), mistakes = repeated_ids(rows)
+  var booked = List<Booking>(), skipped: Size = 0, mistakes = repeated_ids(rows)
   for done, row in rows {
     invariant are_by_row_and_date(booked)
     invariant every booking in booked {
-      booking.event.row < done and is_booked_from(booking, rows[booking.event.row], room_table)
+      booking.event.row < done
+        and is_booked_from(booking, rows[booking.event.row], room_table, closed)
     }
 
     invariant if mistakes.is_empty() {
-      every at in 0..done { has_each_date(booked, at, rows[at]) }
+      every at in 0..done { has_each_date(booked, at, rows[at], closed) }
     }
 
-    invariant if have_distinct_ids(rows) and every each in rows { is_bookable(each, room_table) } {
+    invariant if have_distinct_ids(rows)
+        and every each in rows { is_bookable(each, room_table, closed) } {
       mistakes.is_empty()
     }
 
     invariant if mistakes.is_empty() {
-      repeated_ids(rows).is_empty() and every at in 0..done { is_bookable(rows[at], room_table) }
+      repeated_ids(rows).is_empty()
+        and every at in 0..done { is_bookable(rows[at], room_table, closed) }
     }
 
-    own = book(row, done, room_table) catch e {
+    own = book(row, done, room_table, closed) catch e {
       mistakes.push(e)
       continue
     }
 
-    booked.append(own)
+    skipped += own.skipped
+    booked.append(own.bookings)
   }
 
   prove if mistakes.is_empty() {
     have_own_ids(booked) == share_ids_only_as_rows_do(booked, rows)
-      and have_own_ids(booked) == give_distinct_ids(rows)
+      and have_own_ids(booked) == give_distinct_ids(rows, closed)
   } by {
-    both_checks_are_enough(booked, rows, room_table)
-    ids_repeat_as_rows_say(booked, rows, room_table)
+    both_checks_are_enough(booked, rows, room_table, closed)
+    ids_repeat_as_rows_say(booked, rows, room_table, closed)
   }
 
   sheet.refuse_if_any(mistakes + repeated_booking_ids(booked, rows))
-  booked
+  Booked { bookings: booked, skipped }
 }
 
 // An import might keep only one of two bookings that have the same id.
@@ -523,22 +557,24 @@ fn repeated_booking_ids(booked: [Booking], rows: [Row]) -> List<Mistake> {
   mistakes
 }
 
-fn book(row: Row, position: Size, room_table: RoomTable) -> List<Booking> {
+fn book(row: Row, position: Size, room_table: RoomTable, closed: ClosedDays) -> Booked {
   claim if succeeds {
-    every booking in result {
-      booking.event.row == position and is_booked_from(booking, row, room_table)
+    every booking in result.bookings {
+      booking.event.row == position and is_booked_from(booking, row, room_table, closed)
     }
   }
 
   claim if succeeds {
-    are_by_row_and_date(result) and has_each_date(result, position, row)
+    are_by_row_and_date(result.bookings) and has_each_date(result.bookings, position, row, closed)
   }
 
-  claim succeeds == is_bookable(row, room_table)
+  claim succeeds == is_bookable(row, room_table, closed)
 
   event = read_event(row, position, room_table)
   [.., repeat, until, exceptions] = row.cells else panic("a row has a cell for each known column")
-  series.Cells { repeat, until, exceptions }.book(event) catch e { fail mistake(row, e.message) }
+  series.Cells { repeat, until, exceptions }.book(event, closed) catch e {
+    fail mistake(row, e.message)
+  }
 }
 
 // For a series, this is the pattern for its bookings: it has the row's own id and first date.

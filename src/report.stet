@@ -3,6 +3,7 @@ import printf
 import ./bookings { Booking, Span }
 import ./clashes { Finding, Kind }
 import ./conversion { Conversion }
+import ./old_calendar { Schedule }
 import ./rooms { Room }
 import ./wall_clock
 
@@ -13,10 +14,12 @@ table heading(kind: Kind) -> Str {
 }
 
 // Passes the report on a line at a time, since n bookings can make n * n / 2 findings.
-pub fn write<E>(rooms: [Room], bookings: [Booking], converted: Conversion, add: fn([u8]) fails E) {
+pub fn write<E>(rooms: [Room], schedule: Schedule, converted: Conversion, add: fn([u8]) fails E) {
+  bookings = schedule.bookings
   add(line("Rooms: {rooms.size}"))
   add(line("Resources: {converted.plan.resource_count}"))
   add(line("Bookings: {bookings.size}"))
+  if schedule.skipped is some(count) { add(line("Skipped on closed days: {count}")) }
 
   add("\nOne-way restrictions, which the new system won't enforce: {converted.one_way.size}\n")
   for restriction in converted.one_way {

@@ -1,12 +1,17 @@
-// Books an event on each date that its row's `repeat`, `until` and `except` cells give.
+// Books an event on each date that its row's `repeat`, `until` and `except` cells give, unless the
+// library is closed.
 import time { Date, DayNumber }
 import unicode
 import ./bookings { Booking, Event, reserve, reserve_on }
+import ./closed_days { ClosedDays }
 import ./repeats { are_rising, count_due, is_due, max_dates }
 
 pub data Cells { repeat: Text, until: Text, exceptions: Text }
 
 pub data Problem { message: Text }
+
+// `skipped` counts the dates that have no booking only because they're closed.
+pub data Booked { bookings: List<Booking>, skipped: Size }
 
 spec fn is_spelling_of(text: Str, day: Int) -> Bool {
   time.parsed_date(text) is some(date) and time.epoch_day(date) == day
@@ -42,19 +47,20 @@ spec fn Cells.are_valid(self, first: Int) -> Bool {
 }
 
 // A row that starts on `first` is to have a booking on `day`.
-pub spec fn Cells.call_for(self, first: Int, day: Int) -> Bool {
-  if @repeat == "" { day == first } else { @keeps(first, day) }
+pub spec fn Cells.call_for(self, first: Int, day: Int, closed: ClosedDays) -> Bool {
+  not closed.include(day) and if @repeat == "" { day == first } else { @keeps(first, day) }
 }
 
-pub spec fn Cells.give(self, event: Event, booking: Booking) -> Bool {
-  @call_for(event.day(), booking.event.day())
+pub spec fn Cells.give(self, event: Event, booking: Booking, closed: ClosedDays) -> Bool {
+  @call_for(event.day(), booking.event.day(), closed)
     and if @repeat == "" { booking.event == event } else { booking.event.is_repeat_of(event) }
 }
 
-pub spec fn Cells.suit(self, event: Event) -> Bool {
+pub spec fn Cells.suit(self, event: Event, closed: ClosedDays) -> Bool {
   (if @repeat == "" { @until == "" and @exceptions == "" } else { @are_valid(event.day()) })
+    and (any day: DayNumber { @call_for(event.day(), day, closed) })
     and every day: DayNumber {
-      if @call_for(event.day(), day) { event.fits_on(day) }
+      if @call_for(event.day(), day, closed) { event.fits_on(day) }
     }
 }
 
@@ -68,17 +74,20 @@ pub spec fn are_by_row_and_date(bookings: [Booking]) -> Bool {
   }
 }
 
-pub fn Cells.book(self, take event: Event) -> List<Booking> {
-  claim succeeds == @suit(old event)
-  claim if succeeds { not result.is_empty() and are_by_row_and_date(result) }
+pub fn Cells.book(self, take event: Event, closed: ClosedDays) -> Booked {
+  claim succeeds == @suit(old event, closed)
   claim if succeeds {
-    every booking in result { @give(old event, booking) }
+    not result.bookings.is_empty() and are_by_row_and_date(result.bookings)
+  }
+
+  claim if succeeds {
+    every booking in result.bookings { @give(old event, booking, closed) }
   }
 
   claim if succeeds {
     every day: DayNumber {
-      if @call_for(old event.day(), day) {
-        any booking in result { booking.event.day() == day }
+      if @call_for(old event.day(), day, closed) {
+        any booking in result.bookings { booking.event.day() == day }
       }
     }
   }
@@ -88,14 +97,28 @@ pub fn Cells.book(self, take event: Event) -> List<Booking> {
       fail Problem { message: "until and except are only for a series, and repeat is blank" }
     }
 
+    // Skipping it would drop a whole row, and the report's count wouldn't say which.
+    if closed.has(event.day()) {
+      date = Date.from_day_number(event.day())
+      fail Problem { message: "the event starts on {date}, which is closed; move or remove it" }
+    }
+
     booking = reserve(event)
       else fail Problem { message: "setup or cleanup reaches outside the years 0000 to 9999" }
-    return [booking]
+    return Booked { bookings: [booking], skipped: 0 }
   }
 
-  @remaining_dates(event.day()).map(day => reserve_on(event, day) else fail Problem {
+  days = @remaining_dates(event.day())
+  open_days = days.filter(day => not closed.has(day))
+  if open_days.is_empty() {
+    fail Problem { message: "every date of the series is closed or excepted; move or remove it" }
+  }
+
+  bookings = open_days.map(day => reserve_on(event, day) else fail Problem {
     message: "the booking on {Date.from_day_number(day)} reaches outside the years 0000 to 9999",
   })
+
+  Booked { bookings, skipped: days.size - open_days.size }
 }
 
 // The dates that aren't excepted, in order.

@@ -1,21 +1,26 @@
 // Why the events are refused exactly when two bookings would have one id.
 part of old_calendar
 
-spec fn is_named_by(event: Event, row: Row) -> Bool {
-  calls_for(row, event.day())
+spec fn is_named_by(event: Event, row: Row, closed: ClosedDays) -> Bool {
+  calls_for(row, event.day(), closed)
     and event.id.bytes == id_on(row, event.day())
     and event.is_repeated == (series_of(row).repeat != "")
     and not row.cells.is_empty()
 }
 
-proof fn id_is_from_row(booking: Booking, row: Row, room_table: RoomTable) {
-  require is_booked_from(booking, row, room_table)
-  claim is_named_by(booking.event, row)
+proof fn id_is_from_row(booking: Booking, row: Row, room_table: RoomTable, closed: ClosedDays) {
+  require is_booked_from(booking, row, room_table, closed)
+  claim is_named_by(booking.event, row, closed)
 }
 
 // Once the rows' ids differ, only bookings of different rows have to be compared.
-proof fn both_checks_are_enough(booked: [Booking], rows: [Row], room_table: RoomTable) {
-  require are_booked_from(booked, rows, room_table), have_distinct_ids(rows)
+proof fn both_checks_are_enough(
+  booked: [Booking],
+  rows: [Row],
+  room_table: RoomTable,
+  closed: ClosedDays,
+) {
+  require are_booked_from(booked, rows, room_table, closed), have_distinct_ids(rows)
   claim have_own_ids(booked) == share_ids_only_as_rows_do(booked, rows)
 
   prove every j in 0..booked.size {
@@ -28,18 +33,23 @@ proof fn both_checks_are_enough(booked: [Booking], rows: [Row], room_table: Room
   }
 }
 
-proof fn rows_show_each_repeat(booked: [Booking], rows: [Row], room_table: RoomTable) {
-  require are_booked_from(booked, rows, room_table), give_distinct_ids(rows)
+proof fn rows_show_each_repeat(
+  booked: [Booking],
+  rows: [Row],
+  room_table: RoomTable,
+  closed: ClosedDays,
+) {
+  require are_booked_from(booked, rows, room_table, closed), give_distinct_ids(rows, closed)
   claim have_own_ids(booked)
 
   prove every j in 0..booked.size {
     every i in 0..j { booked[i].event.id != booked[j].event.id }
   } by {
     (a, b) = (booked[i].event, booked[j].event)
-    id_is_from_row(booked[i], rows[a.row], room_table)
-    id_is_from_row(booked[j], rows[b.row], room_table)
+    id_is_from_row(booked[i], rows[a.row], room_table, closed)
+    id_is_from_row(booked[j], rows[b.row], room_table, closed)
     dates_have_own_ids(rows[a.row].cells[0], a.day(), b.day())
-    prove if a.row < b.row { have_no_id_in_common(rows[a.row], rows[b.row]) }
+    prove if a.row < b.row { have_no_id_in_common(rows[a.row], rows[b.row], closed) }
   }
 }
 
@@ -49,15 +59,16 @@ proof fn each_id_is_booked(
   at: Int,
   day: DayNumber,
   room_table: RoomTable,
+  closed: ClosedDays,
 ) {
-  require are_booked_from(booked, rows, room_table)
-  require 0 <= at < rows.size and calls_for(rows[at], day)
+  require are_booked_from(booked, rows, room_table, closed)
+  require 0 <= at < rows.size and calls_for(rows[at], day, closed)
   claim any booking in booked {
     booking.event.row == at and booking.event.id.bytes == id_on(rows[at], day)
   }
 
   if booked.first_where(each => each.event.row == at and each.event.day() == day) is some(found) {
-    id_is_from_row(found, rows[at], room_table)
+    id_is_from_row(found, rows[at], room_table, closed)
   }
 }
 
@@ -67,31 +78,41 @@ proof fn bookings_show_each_repeat(
   i: Int,
   j: Int,
   room_table: RoomTable,
+  closed: ClosedDays,
 ) {
-  require are_booked_from(booked, rows, room_table), have_own_ids(booked), 0 <= i < j < rows.size
-  claim have_no_id_in_common(rows[i], rows[j])
+  require are_booked_from(booked, rows, room_table, closed),
+    have_own_ids(booked),
+    0 <= i < j < rows.size
+  claim have_no_id_in_common(rows[i], rows[j], closed)
 
   prove every a: DayNumber {
     every b: DayNumber {
-      if calls_for(rows[i], a) and calls_for(rows[j], b) { id_on(rows[i], a) != id_on(rows[j], b) }
+      if calls_for(rows[i], a, closed) and calls_for(rows[j], b, closed) {
+        id_on(rows[i], a) != id_on(rows[j], b)
+      }
     }
   } by {
-    each_id_is_booked(booked, rows, i, a, room_table)
-    each_id_is_booked(booked, rows, j, b, room_table)
+    each_id_is_booked(booked, rows, i, a, room_table, closed)
+    each_id_is_booked(booked, rows, j, b, room_table, closed)
   }
 }
 
-proof fn ids_repeat_as_rows_say(booked: [Booking], rows: [Row], room_table: RoomTable) {
-  require are_booked_from(booked, rows, room_table)
-  claim have_own_ids(booked) == give_distinct_ids(rows)
+proof fn ids_repeat_as_rows_say(
+  booked: [Booking],
+  rows: [Row],
+  room_table: RoomTable,
+  closed: ClosedDays,
+) {
+  require are_booked_from(booked, rows, room_table, closed)
+  claim have_own_ids(booked) == give_distinct_ids(rows, closed)
 
-  if give_distinct_ids(rows) {
-    rows_show_each_repeat(booked, rows, room_table)
+  if give_distinct_ids(rows, closed) {
+    rows_show_each_repeat(booked, rows, room_table, closed)
   } else if have_own_ids(booked) {
     prove every j in 0..rows.size {
-      every i in 0..j { have_no_id_in_common(rows[i], rows[j]) }
+      every i in 0..j { have_no_id_in_common(rows[i], rows[j], closed) }
     } by {
-      bookings_show_each_repeat(booked, rows, i, j, room_table)
+      bookings_show_each_repeat(booked, rows, i, j, room_table, closed)
     }
   }
 }
