@@ -211,6 +211,35 @@ pub fn Series.starts(self, days: Days, entry: Entry) -> (List<Int>, List<Int>) {
   (kept, excepted)
 }
 
+// It starts some days after the third of the five, near a date that a series may have.
+pub data Closure { pattern: Pattern, steps: Steps, slack: Slack, more_days: Delay }
+pub type Closures = List<Closure> where 1 <= it.size <= 4
+
+// --closed can't name a date after the year 9999.
+fn nameable(days: Days, offset: Int) -> Int {
+  if days is :latest { min(offset, 2) } else { offset }
+}
+
+// Its dates, in order.
+pub fn Closure.dates(self, days: Days) -> List<Text> {
+  first = (@steps + 1) * @pattern.days + @slack
+  List.filled_by(@more_days.days + 1, at => days.date(day * nameable(days, first + at)))
+}
+
+// The uses of --closed, as they're typed in a shell.
+pub fn closed_options(closures: [Closure], days: Days, edit typist: Rng) -> Text {
+  var lists = List<List<Text>>()
+  for closure in closures {
+    dates = closure.dates(days)
+    range = "{dates[0]}..{dates[dates.size - 1]}"
+    entry = if dates.size == 1 { one_of([range, dates[0]], edit typist) } else { range }
+    if lists.is_empty() or typist.chance(0.3) { lists.push([]) }
+    lists[lists.size - 1].push(padded(entry, edit typist))
+  }
+
+  lists.map(list => "--closed '{list.join(",")}'").join(" ")
+}
+
 pub type Entries = List<Entry> where it.size <= 12
 pub type CopiedCount = Int where 0 <= it <= 3
 

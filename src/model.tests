@@ -3,8 +3,9 @@ import csv
 import random
 import server/scenarios { read_file, run_command }
 import ./drawn_calendar {
-  Calendar, Days, Entry, Grid, Margin, MarginColumn, Repeats, RoomNumber, copied_cells,
-  copied_headings, event_id, room_count, room_name, series_in, time_of_day,
+  Calendar, Closure, Closures, Days, Entry, Grid, Margin, MarginColumn, Repeats, RoomNumber,
+  closed_options, copied_cells, copied_headings, event_id, room_count, room_name, series_in,
+  time_of_day,
 }
 import ./main
 
@@ -51,10 +52,16 @@ fn stays_of(calendar: Calendar, repeats: Repeats?) -> List<Stay> {
   stays
 }
 
-// How many rows have a cell or a booking past the year 9999. No other mistake is drawn.
-fn count_too_late(calendar: Calendar, repeats: Repeats?, stays: [Stay]) -> Int {
+// How many rows have no booking left, or have a cell or a booking past the year 9999. No other
+// mistake is drawn.
+fn count_mistakes(calendar: Calendar, repeats: Repeats?, stays: [Stay]) -> Int {
   var count = 0
   for row, entry in calendar.entries {
+    if not stays.any(stay => stay.row == row) {
+      count += 1
+      continue
+    }
+
     series = series_in(repeats, row) else continue
     times = stays.filter(stay => stay.row == row).map(stay => stay.departure())
       + [series.until(entry), series.start(entry) + entry.end() - entry.start()]
@@ -204,20 +211,23 @@ fn expect_bookings(calendar: Calendar, stays: [Stay], rooms: [List<Text>]) {
 }
 
 // The seed chooses how the calendar is typed, which mustn't change the output.
-fn expect_model(calendar: Calendar, repeats: Repeats?, seed: u32) {
-  stays = stays_of(calendar, repeats)
+fn expect_model(calendar: Calendar, repeats: Repeats?, seed: u32, closures: [Closure] = []) {
+  closed = closures.flat_map(closure => closure.dates(calendar.days))
+  planned = stays_of(calendar, repeats)
+  stays = planned.filter(stay => not closed.has(calendar.days.date(stay.start)))
   var typist = random.new(seed)
   rooms_in = calendar.room_file(edit typist)
   events_in = calendar.event_file(repeats, edit typist)
+  options = closed_options(closures, calendar.days, edit typist)
   scenarios.run(
     main.main,
     autostart: false,
     files: [("rooms", rooms_in.bytes), ("events", events_in.bytes)],
     () => {
-      run = run_command("rooms events --out new")
-      too_late = count_too_late(calendar, repeats, stays)
-      if too_late > 0 {
-        expect run.exit_code == 2 and run.stdout == "" and run.stderr.count("\n") == too_late
+      run = run_command("rooms events --out new {options}")
+      mistakes = count_mistakes(calendar, repeats, stays)
+      if mistakes > 0 {
+        expect run.exit_code == 2 and run.stdout == "" and run.stderr.count("\n") == mistakes
         expect read_file("new/bookings.csv") is none
         return
       }
@@ -229,8 +239,14 @@ fn expect_model(calendar: Calendar, repeats: Repeats?, seed: u32) {
       expect_bookings(calendar, stays, rooms)
 
       totals = "Rooms: {room_count}\nResources: {resources.size}\nBookings: {stays.size}\n"
+      skipped = if closures.is_empty() {
+        ""
+      } else {
+        "Skipped on closed days: {planned.size - stays.size}\n"
+      }
+
       lists = expected_lists(calendar, stays)
-      expect run.stdout == totals + lists
+      expect run.stdout == totals + skipped + lists
       expect read_file("new/report.txt") == run.stdout
       expect run.exit_code == if lists.count(": 0\n") == 4 { 0 } else { 1 }
     },
@@ -247,4 +263,13 @@ test "the output matches the model when events repeat" (
   seed: u32,
 ) with scenarios {
   expect_model(calendar, repeats, seed)
+}
+
+test "the output matches the model when days are closed" (
+  calendar: Calendar,
+  repeats: Repeats,
+  closures: Closures,
+  seed: u32,
+) with scenarios {
+  expect_model(calendar, repeats, seed, closures)
 }
