@@ -17,8 +17,9 @@ awk 'BEGIN {
 }' > events.csv
 
 convert() {
-  code=0
-  "$PROGRAM" rooms.csv "$1" --out "$2" > "$2.txt" || code=$?
+  events=$1 out=$2 code=0
+  shift 2
+  "$PROGRAM" rooms.csv "$events" --out "$out" "$@" > "$out.txt" || code=$?
   [ "$code" = 1 ]
 }
 
@@ -33,3 +34,9 @@ convert typed.csv typed
 cmp series/bookings.csv typed/bookings.csv
 grep ' overlap ' typed.txt | sort > pairs
 grep ' overlap ' series.txt | sed 's/^    also /  /' | sort | cmp pairs -
+
+# Closing every 29th, and all of 2030, takes out just the bookings that start on those dates.
+closed=$(sed -n 's/^T0@\(....-..-29\),.*/\1/p' typed.csv | paste -sd, -)
+convert events.csv open --closed "$closed" --closed 2030-01-01..2030-12-31
+grep -Ev '@(....-..-29|2030-..-..),' series/bookings.csv | cmp - open/bookings.csv
+grep -qx 'Skipped on closed days: 41450' open.txt
