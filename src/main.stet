@@ -5,6 +5,7 @@ import file_trees
 import io
 import printf
 import system
+import time { DayNumber }
 import ./bookings { Booking }
 import ./closed_days
 import ./conversion { Conversion }
@@ -38,6 +39,7 @@ claim before conversion.convert(rooms, bookings) { were_read(rooms, bookings) }
 
 claim before report.write(rooms, schedule, converted, _) {
   was_made(converted, rooms, schedule.bookings)
+    and any old_calendar.read_events(_, _, _) returned found { identical(found, schedule) }
 }
 
 // Nothing is written unless both files were accepted, and then it's all of what was read from them.
@@ -142,6 +144,13 @@ fn run(options: Options) -> Outcome {
   // A run that finishes says "converted", so it has saved the folder if it was given one.
   claim if succeeds {
     result.exit_code <= 1 and (options.out is none or save returned _)
+  }
+
+  // The events are read with just the closed days that the command line lists.
+  claim before old_calendar.read_events(_, _, given) {
+    every day: DayNumber {
+      given.include(day) == closed_days.is_listed(day, options.closed)
+    }
   }
 
   closed = closed_days.parse(options.closed) catch e {

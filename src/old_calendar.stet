@@ -279,6 +279,11 @@ pub spec fn Schedule.is_read_from(
       optional: ["repeat", "until", "except"],
     )
       and are_booked_from(@bookings, file.rows, room_table, closed)
+      and (if @skipped is some(count) {
+        count == count_skipped(file.rows, closed)
+      } else {
+        closed.is_empty()
+      })
       and @detail_columns == file.detail_columns
   }
 }
@@ -302,6 +307,13 @@ pub fn read_events(
   claim if succeeds {
     every at, booking in result.bookings {
       every earlier in 0..at { result.bookings[earlier].event.id != booking.event.id }
+    }
+  }
+
+  // The harm: the public is invited on a day when the doors are locked.
+  claim if succeeds {
+    every booking in result.bookings {
+      not closed.include(booking.event.advertised.start.floor_div(86_400))
     }
   }
 
@@ -391,6 +403,16 @@ spec fn has_each_date(bookings: [Booking], position: Int, row: Row, closed: Clos
   }
 }
 
+spec fn skipped_of(row: Row, closed: ClosedDays) -> Int {
+  [_, _, _, start, ..] = row.cells else return 0
+  first = wall_clock.parse(start) else return 0
+  series_of(row).count_skipped(first.floor_div(86_400), closed)
+}
+
+spec fn count_skipped(rows: [Row], closed: ClosedDays) -> Int {
+  rows.sum(row => skipped_of(row, closed))
+}
+
 // The row describes an event that has an id, and that can be booked on each of its dates.
 spec fn is_bookable(row: Row, room_table: RoomTable, closed: ClosedDays) -> Bool {
   any event: Event {
@@ -455,6 +477,7 @@ fn book_all(rows: [Row], room_table: RoomTable, closed: ClosedDays) -> Booked {
     are_booked_from(result.bookings, rows, room_table, closed) and have_own_ids(result.bookings)
   }
 
+  claim if succeeds { result.skipped == count_skipped(rows, closed) }
   claim succeeds
     == (have_distinct_ids(rows)
       and (every row in rows { is_bookable(row, room_table, closed) })
@@ -481,6 +504,8 @@ fn book_all(rows: [Row], room_table: RoomTable, closed: ClosedDays) -> Booked {
       repeated_ids(rows).is_empty()
         and every at in 0..done { is_bookable(rows[at], room_table, closed) }
     }
+
+    invariant if mistakes.is_empty() { skipped == count_skipped(rows[..done], closed) }
 
     own = book(row, done, room_table, closed) catch e {
       mistakes.push(e)
@@ -568,6 +593,7 @@ fn book(row: Row, position: Size, room_table: RoomTable, closed: ClosedDays) -> 
     are_by_row_and_date(result.bookings) and has_each_date(result.bookings, position, row, closed)
   }
 
+  claim if succeeds { result.skipped == skipped_of(row, closed) }
   claim succeeds == is_bookable(row, room_table, closed)
 
   event = read_event(row, position, room_table)

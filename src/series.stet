@@ -1,5 +1,7 @@
 // Books an event on each date that its row's `repeat`, `until` and `except` cells give, unless the
 // library is closed.
+part proofs/skipped_dates
+
 import time { Date, DayNumber }
 import unicode
 import ./bookings { Booking, Event, reserve, reserve_on }
@@ -57,11 +59,22 @@ pub spec fn Cells.give(self, event: Event, booking: Booking, closed: ClosedDays)
 }
 
 pub spec fn Cells.suit(self, event: Event, closed: ClosedDays) -> Bool {
+  opaque
+
   (if @repeat == "" { @until == "" and @exceptions == "" } else { @are_valid(event.day()) })
     and (any day: DayNumber { @call_for(event.day(), day, closed) })
     and every day: DayNumber {
       if @call_for(event.day(), day, closed) { event.fits_on(day) }
     }
+}
+
+// How many of a series' dates are closed, and not excepted too.
+pub spec fn Cells.count_skipped(self, first: Int, closed: ClosedDays) -> Int {
+  opaque
+
+  until = time.parsed_date(@until) else return 0
+  range_list(first, time.epoch_day(until) + 1)
+    .count(day => @keeps(first, day) and closed.include(day))
 }
 
 // They're in order of row and then of date, so no row has two on one date.
@@ -92,6 +105,8 @@ pub fn Cells.book(self, take event: Event, closed: ClosedDays) -> Booked {
     }
   }
 
+  claim if succeeds { result.skipped == @count_skipped(old event.day(), closed) }
+
   if @repeat.is_empty() {
     if not (@until.is_empty() and @exceptions.is_empty()) {
       fail Problem { message: "until and except are only for a series, and repeat is blank" }
@@ -108,17 +123,33 @@ pub fn Cells.book(self, take event: Event, closed: ClosedDays) -> Booked {
     return Booked { bookings: [booking], skipped: 0 }
   }
 
-  days = @remaining_dates(event.day())
-  open_days = days.filter(day => not closed.has(day))
-  if open_days.is_empty() {
+  (days, skipped) = @open_dates(event.day(), closed)
+  if days.is_empty() {
     fail Problem { message: "every date of the series is closed or excepted; move or remove it" }
   }
 
-  bookings = open_days.map(day => reserve_on(event, day) else fail Problem {
+  prove @call_for(event.day(), days[0], closed)
+  bookings = days.map(day => reserve_on(event, day) else fail Problem {
     message: "the booking on {Date.from_day_number(day)} reaches outside the years 0000 to 9999",
   })
 
-  Booked { bookings, skipped: days.size - open_days.size }
+  Booked { bookings, skipped }
+}
+
+// The dates that aren't excepted or closed, in order, and how many are only closed.
+fn Cells.open_dates(self, first: DayNumber, closed: ClosedDays) -> (List<DayNumber>, Size) {
+  claim succeeds == @are_valid(first)
+  claim if succeeds {
+    are_rising(result.0) and every day: DayNumber {
+      result.0.has(day) == (@keeps(first, day) and not closed.include(day))
+    }
+  }
+
+  claim if succeeds { result.1 == @count_skipped(first, closed) }
+
+  days = @remaining_dates(first)
+  proof skipped_dates_are_counted(self, first, days, closed)
+  (days.filter(day => not closed.has(day)), days.count(day => closed.has(day)))
 }
 
 // The dates that aren't excepted, in order.

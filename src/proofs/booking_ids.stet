@@ -33,6 +33,12 @@ proof fn both_checks_are_enough(
   }
 }
 
+proof fn ids_differ(a: Event, row: Row, b: Event, other: Row, closed: ClosedDays) {
+  require is_named_by(a, row, closed), is_named_by(b, other, closed)
+  require have_no_id_in_common(row, other, closed)
+  claim a.id != b.id
+}
+
 proof fn rows_show_each_repeat(
   booked: [Booking],
   rows: [Row],
@@ -50,6 +56,7 @@ proof fn rows_show_each_repeat(
     id_is_from_row(booked[j], rows[b.row], room_table, closed)
     dates_have_own_ids(rows[a.row].cells[0], a.day(), b.day())
     prove if a.row < b.row { have_no_id_in_common(rows[a.row], rows[b.row], closed) }
+    if a.row < b.row { ids_differ(a, rows[a.row], b, rows[b.row], closed) }
   }
 }
 
