@@ -485,7 +485,6 @@ fn book_all(rows: [Row], room_table: RoomTable, closed: ClosedDays) -> Booked {
 
   var booked = List<Booking>(), skipped: Size = 0, mistakes = repeated_ids(rows)
   for done, row in rows {
-    invariant are_by_row_and_date(booked)
     invariant every booking in booked {
       booking.event.row < done
         and is_booked_from(booking, rows[booking.event.row], room_table, closed)

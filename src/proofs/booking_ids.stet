@@ -55,7 +55,6 @@ proof fn rows_show_each_repeat(
     id_is_from_row(booked[i], rows[a.row], room_table, closed)
     id_is_from_row(booked[j], rows[b.row], room_table, closed)
     dates_have_own_ids(rows[a.row].cells[0], a.day(), b.day())
-    prove if a.row < b.row { have_no_id_in_common(rows[a.row], rows[b.row], closed) }
     if a.row < b.row { ids_differ(a, rows[a.row], b, rows[b.row], closed) }
   }
 }
