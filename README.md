@@ -78,6 +78,24 @@ count every pair.
         C@2027-03-04 "Chess" in East, 2027-03-04 11:00 to 12:00, setup 0 min, cleanup 0 min
         also S1@2027-03-11 and C@2027-03-11 overlap 2027-03-11 11:00 to 11:30
 
+## Closed days
+
+    tmp/main rooms.csv events.csv --closed 2027-11-25,2027-12-24..2027-12-31
+
+Each entry is a date, or a range that includes both of its ends. Entries may be in any order, repeat
+or overlap, and the option may be given more than once. A blank entry, one that isn't a date or a
+range, and a range that ends before it starts are mistakes.
+
+A series skips a closed date as it does an excepted one. What counts is the date of the advertised
+start, so setup, cleanup or a late end may still reach into a closed day. The limit of 2,000 dates is
+counted before any is skipped. After `Bookings:`, the report counts the skipped dates that weren't
+already in `except`. They aren't something to review.
+
+    Skipped on closed days: 3
+
+A whole row is never skipped. A single event on a closed date, or a series with no open date left, is
+a mistake on its line, so move or remove it.
+
 ## What it writes
 
 The folder has to be new or empty, and named by its own name, not as `.` or by a link. An empty one
@@ -102,9 +120,13 @@ The CSV files are for importing, so cells aren't guarded against a spreadsheet t
 - Each single event's row becomes one booking, with that row's id, title, room, advertised times,
   setup, cleanup and copied cells. Where its setup or its cleanup is blank, it has that of its own
   room. A missing `repeat`, `until` or `except` counts as blank, and those three aren't copied.
-- A series becomes exactly one booking for each of its dates that isn't excepted. Each is what the
-  single event would be, with the same time of day and length, but on that date and with `@` and the
-  date after its id. Telling which kind of repeat the words in `repeat` name is only tested.
+- A series becomes exactly one booking for each of its dates that isn't excepted or closed. Each is
+  what the single event would be, with the same time of day and length, but on that date and with `@`
+  and the date after its id. Telling which kind of repeat the words in `repeat` name is only tested.
+- `--closed` is accepted exactly when each entry is a date, or a range that doesn't end before it
+  starts. The events are read with just those days closed.
+- No booking is advertised to start on a closed date. The number skipped is that of the series' dates
+  that are closed and not excepted. Printing it is only tested.
 - Bookings are in order of row and then of date, every row has at least one, and no two have the
   same id.
 - A time is accepted exactly when it shows a real date and time in one of the allowed forms, and
@@ -112,6 +134,7 @@ The CSV files are for importing, so cells aren't guarded against a spreadsheet t
 - The check of the rows' values refuses them only if a room's name, a blocked room, an id, an event's
   room, a time, a number of minutes, `repeat`, `until` or `except` breaks a rule. A series with more
   than 2,000 dates, none left, a start that doesn't fit or an exception that isn't its own is refused.
+  So is a single event on a closed date.
 
 **Proved about converting:**
 - Two different rooms share a resource exactly when the table says that they block each other both
@@ -159,9 +182,10 @@ are the same.
 The command's files and its whole report are compared with a slow model on generated calendars of 5
 rooms and up to 12 events. Those cross midnights, leap days and new years, have seconds, take minutes
 from rooms and from events, and are typed with their columns in any order and with copied ones among
-them. They're drawn with and without series, of each kind and with exceptions. A script converts
-201,600 events in 300 rooms, which takes about half a second and 180 MB. Another converts 100 series
-of 2,000 dates, and compares its bookings and pairs with those of the same calendar typed row by row.
+them. They're drawn with and without series, of each kind and with exceptions, and with and without
+closed days. A script converts 201,600 events in 300 rooms, which takes about half a second and 180 MB.
+Another converts 100 series of 2,000 dates, and compares its bookings and pairs with those of the same
+calendar typed row by row. It also checks that closing days takes out just their bookings.
 
 **Checked at run time:** indexes and arithmetic that aren't proved safe, and that the program reads
 only the two files and writes only the folder that it's given.
