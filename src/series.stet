@@ -149,7 +149,8 @@ fn Cells.open_dates(self, first: DayNumber, closed: ClosedDays) -> (List<DayNumb
 
   days = @remaining_dates(first)
   proof skipped_dates_are_counted(self, first, days, closed)
-  (days.filter(day => not closed.has(day)), days.count(day => closed.has(day)))
+  open_days = days.filter(day => not closed.has(day))
+  (open_days, days.size - open_days.size)
 }
 
 // The dates that aren't excepted, in order.
