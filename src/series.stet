@@ -129,6 +129,12 @@ pub fn Cells.book(self, take event: Event, closed: ClosedDays) -> Booked {
   }
 
   prove @call_for(event.day(), days[0], closed)
+
+  // So a good row is never refused below.
+  prove if @suit(event, closed) {
+    every day in days { event.fits_on(day) }
+  }
+
   bookings = days.map(day => reserve_on(event, day) else fail Problem {
     message: "the booking on {Date.from_day_number(day)} reaches outside the years 0000 to 9999",
   })
