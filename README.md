@@ -114,7 +114,8 @@ The CSV files are for importing, so cells aren't guarded against a spreadsheet t
 
 **Proved about reading:**
 - If a file is accepted, no row is lost unless it's blank, and each cell goes where its heading says.
-  Noticing rows that stray quotes have turned into one cell is only tested.
+  That's proved for the rows as CSV sees them. A line between stray quotes isn't one of those, and
+  can be lost: see "Only tested".
 - Each row of the table becomes one room, in order, which blocks exactly the rooms that the row names,
   and has the row's setup and cleanup, or none where the cell is blank or the column isn't there.
 - Each single event's row becomes one booking, with that row's id, title, room, advertised times,
@@ -122,19 +123,19 @@ The CSV files are for importing, so cells aren't guarded against a spreadsheet t
   room. A missing `repeat`, `until` or `except` counts as blank, and those three aren't copied.
 - A series becomes exactly one booking for each of its dates that isn't excepted or closed. Each is
   what the single event would be, with the same time of day and length, but on that date and with `@`
-  and the date after its id. Telling which kind of repeat the words in `repeat` name is only tested.
+  and the date after its id. Reading the words in `repeat` is only tested.
 - `--closed` is accepted exactly when each entry is a date, or a range that doesn't end before it
-  starts. The events are read with just those days closed.
-- No booking is advertised to start on a closed date. The number skipped is that of the series' dates
-  that are closed and not excepted. Printing it is only tested.
+  starts. Those days count as closed, and no others.
+- No booking is advertised to start on a closed date. A series' date is counted as skipped exactly
+  when it's closed and isn't excepted.
 - Bookings are in order of row and then of date, every row has at least one, and no two have the
   same id.
 - A time is accepted exactly when it shows a real date and time in one of the allowed forms, and
   it's read as the time that it shows.
-- The check of the rows' values refuses them only if a room's name, a blocked room, an id, an event's
-  room, a time, a number of minutes, `repeat`, `until` or `except` breaks a rule. A series with more
-  than 2,000 dates, none left, a start that doesn't fit or an exception that isn't its own is refused.
-  So is a single event on a closed date.
+- When the rows' values are checked, they're refused only if a room's name, a blocked room, an id, an
+  event's room, a time, a number of minutes, `repeat`, `until` or `except` breaks a rule.
+- A series is refused if it has more than 2,000 dates or none left, if its start doesn't fit `repeat`,
+  or if `except` lists a date that isn't the series'. A single event is refused on a closed date.
 
 **Proved about converting:**
 - Two different rooms share a resource exactly when the table says that they block each other both
@@ -146,16 +147,18 @@ The CSV files are for importing, so cells aren't guarded against a spreadsheet t
   or in rooms that block each other both ways. The clash is newly exposed exactly when their
   advertised times don't overlap.
 - No overlap is missed where either room blocks the other, even one way, and none is made up.
-- No pair of bookings is found twice, and pairs are in order of their earlier reserved start.
+- No pair of bookings is found twice. Pairs are in order of their earlier reserved start, until the
+  report gathers those from the same rows.
 
 **Proved about writing:**
 - The texts made for rooms.csv and bookings.csv read back as a header and one row for each room or
   booking, in order, with the right value in each column. Two rows name a resource in common exactly
   when their rooms share one.
 - Saving starts only after both files are accepted, and is given just what was read and converted.
-  Nothing else writes a file. A run with `--out` can't finish without saving.
+  Nothing else writes a file. A run with `--out` can't finish unless saving ran and reported no
+  error. That the texts then reach the disk is only tested.
 - The code that writes the report is given all that was read and found, with or without `--out`.
-- Putting the pairs in order by their groups loses none, and repeats none.
+- Gathering the pairs that come from the same rows loses none, and repeats none.
 - A run that finishes is judged to have nothing to review exactly when nothing was found.
 
 **Where the proofs stop:** they say nothing about a run that panics or runs out of memory. They take
@@ -163,18 +166,20 @@ the word of Stet's libraries for what CSV and dates are, what counts as a space,
 are the same.
 
 **Only tested:**
-- The report's text, including that it prints all that was found, which pairs it gathers and in what
-  order, and the order of the one-way restrictions within one row.
-- Which words `repeat` takes, and which kind of repeat each names.
+- The report's text, including its counts, that it prints all that was found, which pairs it gathers
+  and in what order, and the order of the one-way restrictions within one row.
+- Which words `repeat` takes and what they mean, including how many weeks and which weekday.
+- Reading the command line, including that each use of `--closed` counts.
 - resources.csv, and that resources are few.
 - That a good file gets past the checks of its header, shape and quotes, and the words and line
   numbers of mistakes.
 - That a heading is refused if it's repeated or reserved, or only resembles `blocks`, `setup` or
   `cleanup` in the room table, or `repeat`, `until` or `except` among the events.
-- That two stray quotes are noticed, wherever they are. They can be missed if the rows between them
-  have other mistakes too.
-- That the named files are the ones read, that each text is saved under the right name, and the
-  exit code that the command ends with.
+- That a file with just two stray quotes is refused, wherever they are. Quotes can be missed if a row
+  has several, or has another mistake too. An event or a room is then lost with no warning, as
+  REVIEWS.md shows.
+- That the named files are the ones read, that each text is saved under the right name, that a failed
+  save is reported, and the exit code that the command ends with.
 - That `--out` refuses `.` and a link to a folder, and what it says.
 - That the folder appears whole or not at all and replaces no file, with simulated crashes, disk
   faults and two runs at once.
