@@ -176,6 +176,42 @@ test "a room between two ditto marks isn't silently lost, with its restriction" 
   })
 }
 
+fn expect_stray_quote_at(place: Str, room_file: Str, event_file: Str) {
+  expect convert_files(room_file, event_file)
+    == CommandResult { exit_code: 2, stderr: "{place}: {stray_quote}" }
+  expect read_file("new/rooms.csv") is none and read_file("new/bookings.csv") is none
+}
+
+test "a two-line title with no closing quote doesn't take the next event's time" with scenarios {
+  with_example(() => {
+    events = event_header
+      + "B,\"Author talk\nwith signing,Hall,2027-03-04 10:00,2027-03-04 11:00,,\n"
+      + "C,Vinyl night 12\",Hall,2027-03-04 10:30,2027-03-04 11:30,,\n"
+    expect_stray_quote_at("events:2", "room,blocks\nHall,\n", events)
+  })
+}
+
+test "several ditto marks in a row don't drop an event or a room" with scenarios {
+  with_example(() => {
+    dittos = `",","`
+    events = "id,title,room,start,end,setup,cleanup,contact,phone,team\n"
+      + "A,Tax help,Hall,2027-03-03 10:00,2027-03-03 11:00,,,Ann,x12,Adults\n"
+      + "B,Talk,Hall,2027-03-04 10:00,2027-03-04 11:00,,,{dittos}\n"
+      + "C,Chess,Hall,2027-03-04 10:00,2027-03-04 11:00,,,{dittos}\n"
+    expect_stray_quote_at("events:3", "room,blocks\nHall,\n", events)
+    rooms = "room,blocks,floor,seats,phone\nHall,,1,80,x12\n"
+      + "Study,,{dittos}\nStory corner,Hall,{dittos}\n"
+    expect_stray_quote_at("rooms:3", rooms, event_header)
+  })
+}
+
+test "a blank cell in quotes doesn't hide a room between two ditto marks" with scenarios {
+  with_example(() => {
+    rooms = "room,floor,blocks\nHall,1,Study\nStudy,\",\"\"\nStory corner,\",Hall\n"
+    expect_stray_quote_at("rooms:3", rooms, event_header)
+  })
+}
+
 const hall_with_minutes = "room,blocks,setup,cleanup\nHall,East,30,30\nEast,Hall,,\n"
 
 const talk_then_chess = event_header
