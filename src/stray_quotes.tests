@@ -94,6 +94,68 @@ test "wherever two quotes are mistyped, no series is lost either" (typist: Typis
   }
 }
 
+// Retypes the rows under the header with any number of slips, among cells that are rightly quoted
+// and notes of several lines. Each row keeps its commas, and an event keeps the date of its start.
+fn mistyped(file: Str, edit rng: random.Rng) -> Text {
+  var rows = file.lines().map(line => line.split(',').list())
+  rng.shuffle(edit rows[1..])
+  var columns = List.filled_by(rows[0].size, at => at)
+  columns.retain(at => rows[0][at] != "" or rng.chance(0.3))
+  rng.shuffle(edit columns)
+
+  // Slips seldom make valid CSV unless they line up, so most go in the same few columns.
+  is_prone = List.filled_by(rows[0].size, _ => rng.chance(0.25))
+  var lines = List<Text>()
+  for at, row in rows {
+    is_careless = at > 0 and rng.chance(0.4)
+    var cells = List<Text>()
+    for column in columns {
+      var cell = copy row[column]
+      if at > 0 and rows[0][column] is "title" | "contact" | "floor" {
+        while rng.chance(0.2) {
+          cell.add(if rng.chance(0.5) { "\nand more" } else { ",\nmore" })
+        }
+      }
+
+      slip = Slip.all[rng.below(Slip.all.size)]
+      loses_start = slip is :ditto and rows[0][column] == "start"
+      if is_careless and not loses_start and rng.chance(if is_prone[column] { 0.9 } else { 0.03 }) {
+        cell = slip.applied_to(cell)
+      } else if cell.has('\n') or rng.chance(if cell == "" { 0.3 } else { 0.03 }) {
+        cell = "\"{cell}\""
+      }
+
+      cells.push(cell)
+    }
+
+    lines.push(cells.join(","))
+  }
+
+  lines.join(if rng.chance(0.5) { "\r\n" } else { "\n" })
+}
+
+test "however many quotes are mistyped, a table that's accepted has every room" (seed: u32) {
+  // Only Hall is blocked, so nothing else would give away that one of the others had gone.
+  file = "room,blocks,floor,contact,\nHall,,1,Ann,\nStudy,,,Bo,\nStory,Hall,2,,\n"
+  var rng = random.new(seed)
+  for _ in 0..200 {
+    room_table = read_rooms(mistyped(file, edit rng)) catch _ { continue }
+    expect room_table.rooms.size == 3
+  }
+}
+
+test "however many quotes are mistyped, a file that's accepted has every event" (seed: u32) {
+  room_table = read_rooms(typed_rooms)
+  var rng = random.new(seed)
+  for _ in 0..100 {
+    for file in [typed_events, typed_series] {
+      schedule = read_events(mistyped(file, edit rng), room_table) catch _ { continue }
+      rows = Set.of(schedule.bookings.map(booking => booking.event.row))
+      expect rows.size == file.lines().size - 1
+    }
+  }
+}
+
 test "stray quotes are noticed around every row at once, and in rooms' names" {
   text = each(
     "room,blocks,\"floor\nHall,,1\nStudy,,\", upstairs",
