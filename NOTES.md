@@ -15,6 +15,7 @@
 9. The report names exactly the pairs, each once and in the same list, that it would if every booking were typed as its own row.
 10. No booking is advertised to start on a closed date.
 11. The bookings that start on open dates are just those that there would be without `--closed`, with the same ids and times.
+12. Stray quotes under the header, however many, never run two rows together, if each has all of its commas and, for an event, a date. A row without those can be missed, which is the limit of rules 4 to 6.
 
 ## Other rules
 - Both the old calendar's files and the new system's are CSV, with the columns that README.md gives. A file needn't end in a line break.
@@ -37,7 +38,7 @@
 - Bad minutes in the room table are a mistake on that line, even if no event uses the room. Minutes that are only too many for an event's years are a mistake on the event's line.
 - A time may have seconds, or a T in place of the space, but no offset or fraction. It's written with a space, and with seconds only if they aren't zero.
 - Blank rows and blank unnamed columns are skipped. A row with more or fewer cells than the header, or a cell under no heading, is a mistake.
-- A quoted cell may have several lines, but it's a mistake if they look like another row, as they do between two ditto marks ("). That takes enough commas for a row, and then a known room and a start in an event's places, or only known rooms, or none, in the place of those that a room blocks. In a room's name, enough commas will do, and so will one in a heading with no row under it. A real note can be refused this way too. If the cell is meant, take out its line breaks.
+- In the rule for stray quotes, a line break is LF or CR LF, but not a lone CR, and a date's digits are 0 to 9, whatever is beside them. The header's unnamed cells count among its cells. A row that could be two is a mistake even if its cells are blank, and is named for that as well as for having the wrong number of cells. The header is only held to the rule for headings.
 - Copied columns come last, in the order that the file has them, exactly as they were written. Other cells, including ids and titles, lose the spaces at either end.
 - No two columns may have the same name, and a copied column can't have the name of one that the output adds.
 - A heading of the room table that only resembles `blocks`, `setup` or `cleanup` is a mistake on the header's line, which names both. For that rule, a space is any whitespace, even a line break, and a hyphen is `-`, U+2010 or U+2011, but not a dash. The events file has the same check for `repeat`, `until` and `except`, and for no others.

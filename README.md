@@ -47,8 +47,20 @@ are refused. The events file has the same rule for `repeat`, `until` and `except
 check: any other heading, such as `setup notes`, `setup (min)`, `repeats`, `exceptions` or a
 misspelled `claenup`, is copied with no effect and no warning.
 
-Don't use `"` as a ditto mark. CSV takes all that's between two quotes for one cell, so a file is
-refused if a quoted cell seems to have another row inside it.
+## Stray quotes
+
+Don't use `"` as a ditto mark. CSV takes all that's between two quotes for one cell, which can run
+rows together. So these are mistakes, on the line where the row starts:
+
+- A row of several lines that can be cut, at one of its line breaks, into two parts that could each be
+  a row. A part could be a row if it has at least as many commas as separate the header's cells. Every
+  comma in it counts, inside quotes or not. In the events file, it also has to have a date somewhere:
+  any digits in the form `0000-00-00`.
+- A heading with both a line break and a comma.
+
+That refuses some real notes and headings. If the cell is meant, take out its line breaks.
+
+A row can still be missed, with no warning, if it lacks a comma, or is an event's with no date.
 
 ## Repeating events
 
@@ -115,7 +127,7 @@ The CSV files are for importing, so cells aren't guarded against a spreadsheet t
 **Proved about reading:**
 - If a file is accepted, no row is lost unless it's blank, and each cell goes where its heading says.
   That's proved for the rows as CSV sees them. A line between stray quotes isn't one of those, and
-  can be lost: see "Only tested".
+  can be lost: see "Stray quotes".
 - Each row of the table becomes one room, in order, which blocks exactly the rooms that the row names,
   and has the row's setup and cleanup, or none where the cell is blank or the column isn't there.
 - Each single event's row becomes one booking, with that row's id, title, room, advertised times,
@@ -175,9 +187,8 @@ are the same.
   numbers of mistakes.
 - That a heading is refused if it's repeated or reserved, or only resembles `blocks`, `setup` or
   `cleanup` in the room table, or `repeat`, `until` or `except` among the events.
-- That a file with just two stray quotes is refused, wherever they are. Quotes can be missed if a row
-  has several, or has another mistake too. An event or a room is then lost with no warning, as
-  REVIEWS.md shows.
+- That stray quotes under the header, however many, never run two rows together, if each has all of
+  its commas and, for an event, a date.
 - That the named files are the ones read, that each text is saved under the right name, that a failed
   save is reported, and the exit code that the command ends with.
 - That `--out` refuses `.` and a link to a folder, and what it says.

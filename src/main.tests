@@ -145,7 +145,8 @@ test "one-way restrictions are listed once each, as the table orders them" with 
 }
 
 const stray_quote =
-  "a quoted cell runs over what looks like another row; check for a stray quote or a ditto mark\n"
+  "a quoted cell runs over what looks like another row; check for a stray quote or a ditto mark"
+    + "; if the cell is meant, take out its line breaks\n"
 
 test "an event between two stray quotes isn't silently dropped or moved" with scenarios {
   with_example(() => {
@@ -174,6 +175,15 @@ test "a room between two ditto marks isn't silently lost, with its restriction" 
     expect run_command("rooms events")
       == CommandResult { exit_code: 2, stderr: "rooms:3: {stray_quote}" }
   })
+}
+
+const no_overlaps = "\nClashes newly exposed by setup and cleanup: 0\n"
+  + "\nClashes that were already in the advertised times: 0\n"
+  + "\nOverlaps across a one-way restriction, which the new system won't notice: 0\n"
+
+fn clean_run(totals: Str) -> CommandResult {
+  lists = "\nOne-way restrictions, which the new system won't enforce: 0\n" + no_overlaps
+  CommandResult { exit_code: 0, stdout: totals + lists }
 }
 
 fn expect_stray_quote_at(place: Str, room_file: Str, event_file: Str) {
@@ -209,6 +219,24 @@ test "a blank cell in quotes doesn't hide a room between two ditto marks" with s
   with_example(() => {
     rooms = "room,floor,blocks\nHall,1,Study\nStudy,\",\"\"\nStory corner,\",Hall\n"
     expect_stray_quote_at("rooms:3", rooms, event_header)
+  })
+}
+
+test "a note that could be two rows is refused, until its line break is taken out" with scenarios {
+  with_example(() => {
+    rooms = "room,blocks,notes\r\nHall,,\"Piano\r\nchairs, tables, stage\"\r\n"
+    expect_stray_quote_at("rooms:2", rooms, event_header)
+    expect convert_files(rooms.replace("Piano\r\n", "Piano "), event_header).exit_code == 0
+  })
+}
+
+test "a note is accepted if one side of its line break lacks a comma or a date" with scenarios {
+  with_example(() => {
+    rooms = "room,notes,blocks\nHall,\"Has chairs, tables,\nand a piano\",\n"
+    events = "id,title,room,start,end,setup,cleanup,description\n"
+      + "A,Crafts,Hall,2027-03-04 10:00,2027-03-04 11:00,,,\"All welcome.\n"
+      + "Bring pens, paper, glue, tape, card, ink, wool, felt, pins and string.\"\n"
+    expect convert_files(rooms, events) == clean_run("Rooms: 1\nResources: 1\nBookings: 1\n")
   })
 }
 

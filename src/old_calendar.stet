@@ -58,19 +58,7 @@ pub fn read_rooms(bytes: [u8]) -> RoomTable {
   file = sheet.parse(bytes, known: ["room", "blocks"], reserved: ["resources"], guarded: [
     "blocks", "setup", "cleanup",
   ])
-  refuse_hidden_rooms(file)
   room_table_of(file.rows, file.detail_columns)
-}
-
-// A hidden row looks like a room's if all that it blocks are rooms, which may be hidden too. One
-// that's hidden in a room's name always does, since the quotes have spoiled the names to look for.
-fn refuse_hidden_rooms(file: Sheet) {
-  names = file.rows.map(row => row.cells[0]) + file.hidden_rows.map(row => row.cells[0])
-  keys = Set.of(names.map(name => unicode.name_key(name)))
-  file.refuse_hidden_rows(row => {
-    blocked = row.cells[1].split(';').map(name => unicode.name_key(name))
-    row.column == 0 or blocked.all(key => key.is_empty() or keys.has(key))
-  })
 }
 
 // The row's list of blocked rooms has `name` somewhere between its semicolons.
@@ -324,18 +312,12 @@ pub fn read_events(
     reserved: ["reserved_start", "reserved_end", "resources"],
     guarded: ["repeat", "until", "except"],
     optional: ["repeat", "until", "except"],
+    has_dates: true,
   )
 
-  file.refuse_hidden_rows(row => looks_like_event(row.cells, room_table))
   booked = book_all(file.rows, room_table, closed)
   skipped = if closed.is_empty() { none } else { booked.skipped }
   Schedule { bookings: booked.bookings, detail_columns: file.detail_columns, skipped }
-}
-
-fn looks_like_event(cells: [Text], room_table: RoomTable) -> Bool {
-  cells is [_, _, room, start, ..]
-    and room_table.find(room) is not none
-    and wall_clock.parse(start) is not none
 }
 
 // The cell is nothing but digits, which spell this number. An empty one stands for `blank`.

@@ -1,9 +1,11 @@
 // Reads a CSV file that people keep by hand, and collects the mistakes in it.
 import csv
 import unicode
+import ./stray_quotes { RowShape, could_be_two_rows }
 
 const stray_quote =
   "a quoted cell runs over what looks like another row; check for a stray quote or a ditto mark"
+    + "; if the cell is meant, take out its line breaks"
 
 pub data Mistake { line: Size, message: Text }
 
@@ -16,14 +18,7 @@ pub data Row {
   details: List<Text>,  // one for each other column, as it was written
 }
 
-// What a quoted cell of several lines would hold if its quotes were slips, such as two ditto marks.
-pub data HiddenRow {
-  line: Size,         // where the row that has the quoted cell starts
-  column: Size?,      // which of the known columns has that cell, if any does
-  cells: List<Text>,  // as in a Row
-}
-
-pub data Sheet { detail_columns: List<Text>, rows: List<Row>, hidden_rows: List<HiddenRow> = [] }
+pub data Sheet { detail_columns: List<Text>, rows: List<Row> }
 
 // Where each column is in the file. An optional one that's missing is nowhere.
 data Layout { known: List<Size?>, details: List<Size>, unnamed: List<Size> }
@@ -99,20 +94,23 @@ pub fn records_in(bytes: [u8]) -> List<List<Text>>? {
 
 // The header has to have each of `known` that isn't also `optional`, and none of `reserved`, which
 // the output adds. No heading may resemble one of `guarded` without matching it, since its cells
-// would have no effect.
+// would have no effect. `has_dates` says that every row should have a date, which helps to tell
+// stray quotes from a long note.
 pub fn parse(
   bytes: [u8],
   known: [Str],
   reserved: [Str],
   guarded: [Str] = [],
   optional: [Str] = [],
+  has_dates: Bool = false,
 ) -> Sheet {
   proved require not optional.has("")
   claim if succeeds {
     records_in(bytes) is some(records) and is_sheet_of(result, records, known, optional)
   }
 
-  lines = filled_rows(decode(bytes))
+  var mistakes = List<Mistake>()
+  lines = filled_rows(decode(bytes), has_dates, edit mistakes)
   prove records_in(bytes) == lines.map(row => row.1)
   (header_line, header) = lines.first() else fail one_mistake(1, "the file has no header row")
   layout = find_columns(header_line, header, known, reserved, guarded, optional)
@@ -126,12 +124,7 @@ pub fn parse(
     }
   }
 
-  // If a stray quote has taken every row into the header, none is left to show how wide rows are.
-  if lines.size == 1 and header.any(heading => heading.has('\n') and heading.has(',')) {
-    fail one_mistake(header_line, stray_quote)
-  }
-
-  var rows = List<Row>(), mistakes = List<Mistake>()
+  var rows = List<Row>()
   for done, (line, cells) in lines[1..] {
     invariant if mistakes.is_empty() {
       rows.size == done and every at, row in rows { is_row_of(row, lines[at + 1].1, header, known) }
@@ -154,45 +147,7 @@ pub fn parse(
   }
 
   refuse_if_any(mistakes)
-  Sheet {
-    detail_columns: layout.details.map(at => header[at]),
-    rows,
-    hidden_rows: lines.flat_map(((line, cells)) => rows_hidden_in(line, cells, layout)),
-  }
-}
-
-// Two stray quotes in one column make valid CSV, in which all that's between them is one cell. Its
-// first line is the end of a row, its last is the start of another, and the rest are whole rows.
-fn rows_hidden_in(line: Size, cells: [Text], layout: Layout) -> List<HiddenRow> {
-  var hidden = List<HiddenRow>()
-  for column, cell in cells {
-    (first_line, some(rest)) = cell.cut('\n') else continue
-
-    // Moving the first line to the end makes one whole row of the two parts.
-    rotated = "{rest}{first_line}"
-    for text in rotated.split('\n') {
-      parts = text.split(',').list()
-
-      // Any extra commas are taken to be in the cells that have the stray quotes.
-      extra = parts.size - cells.size
-      if extra < 0 { continue }
-      known = layout.known.map(place => place.map(at => if at <= column { at } else { at + extra }))
-      hidden.push(HiddenRow {
-        line,
-        column: layout.known.find(column),
-        cells: known.map(place => place.map(at => copy unicode.trim(parts[at])) else ""),
-      })
-    }
-  }
-
-  hidden
-}
-
-// Prose can have line breaks and commas too, so the caller says what one of its rows looks like.
-pub fn Sheet.refuse_hidden_rows(self, looks_like_row: fn(HiddenRow) -> Bool) {
-  var lines = @hidden_rows.filter(looks_like_row).map(row => row.line)
-  lines.dedup()
-  refuse_if_any(lines.map(line => Mistake { line, message: stray_quote }))
+  Sheet { detail_columns: layout.details.map(at => header[at]), rows }
 }
 
 fn is_blank(cell: Str) -> Bool { unicode.trim(cell).is_empty() }
@@ -204,8 +159,13 @@ fn decode(bytes: [u8]) -> Str {
   fail one_mistake(at + 1, "the text isn't UTF-8; save the file as \"CSV UTF-8\"")
 }
 
-// Returns each row that has anything in it, with the line that it starts on.
-fn filled_rows(text: Str) -> List<(Size, List<Text>)> {
+// Returns each row that has anything in it, with the line that it starts on. Adds a mistake for
+// each row under the header that could be two.
+fn filled_rows(
+  text: Str,
+  has_dates: Bool,
+  edit mistakes: List<Mistake>,
+) -> List<(Size, List<Text>)> {
   claim if succeeds {
     result.map(row => row.1) == csv.rows(text, ',').filter(cells => is_filled(cells))
   }
@@ -227,6 +187,14 @@ fn filled_rows(text: Str) -> List<(Size, List<Text>)> {
     if not has_row {
       prove csv.rows(text, ',') == seen
       return rows
+    }
+
+    // Joining the cells gives the row's commas, line breaks and dates as they were typed.
+    if rows.first() is some((_, header)) and reader.row.any(cell => cell.has('\n')) {
+      shape = RowShape { commas: header.size - 1, has_date: has_dates }
+      if could_be_two_rows(reader.row.join(","), shape) {
+        mistakes.push(Mistake { line: reader.line, message: stray_quote })
+      }
     }
 
     spec seen += [reader.row]
@@ -260,6 +228,12 @@ fn find_columns(
 
   var layout = Layout { known: [], details: [], unnamed: [] }
   var positions = Map<Text, Size>(), mistakes = List<Mistake>()
+
+  // A stray quote can take rows into the header, which then doesn't show how wide a row is.
+  if header.any(heading => heading.has('\n') and heading.has(',')) {
+    mistakes.push(Mistake { line, message: stray_quote })
+  }
+
   for at, heading in header {
     invariant every key, column in positions {
       column < at and unicode.name_key(header[column]) == key and key != ""

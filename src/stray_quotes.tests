@@ -164,13 +164,19 @@ test "stray quotes are noticed around every row at once, and in rooms' names" {
   expect read_rooms(text) fails Mistakes { list: [_] }
 }
 
-test "a cell may still have several lines, with any number of commas" {
+test "an event's note may have any number of commas, and a room's only until it could be a row" {
   sentence = "pens, paper, glue, tape, card, ink, wool, felt, pins, Hall, string".split(',').list()
+  room_table = read_rooms(typed_rooms)
   for before in 0..=sentence.size {
     for after in 0..=sentence.size {
       note = "Bring{sentence[..before].join(",")}\nand {sentence[..after].join(",")}"
-      room_table = read_rooms("room,blocks,note\nHall,,\"{note}\"\n")
-      expect room_table.rooms.map(room => room.details) == [[note]]
+      room_file = "room,blocks,note\nHall,,\"{note}\"\n"
+      if after <= 2 {
+        expect read_rooms(room_file).rooms.map(room => room.details) == [[note]]
+      } else {
+        expect stray_quote_lines(room_file) == [2]
+      }
+
       schedule = read_events(
         "id,title,room,start,end,setup,cleanup,note\n"
           + "1,\"{note}.\",Hall,2027-03-04 10:00,2027-03-04 11:00,,,\"{note}\"\n",
@@ -181,7 +187,77 @@ test "a cell may still have several lines, with any number of commas" {
   }
 }
 
-test "a heading may still have several lines" {
-  expect read_rooms("room,blocks,\"Seats\n(most)\"\n").detail_columns == ["Seats\n(most)"]
-  expect read_rooms("room,blocks,\"Seats,\nat most\"\nHall,,9\n").rooms.size == 1
+const event_header = "id,title,room,start,end,setup,cleanup"
+
+fn stray_quote_lines(room_file: Str, event_file: Str = event_header) -> List<Size> {
+  _ = read_events(event_file, read_rooms(room_file)) catch e {
+    return e.list.filter(each => each.message.contains("stray quote")).map(each => each.line)
+  }
+
+  []
+}
+
+test "a heading may have a line break or a comma, but not both" {
+  expect read_rooms("room,blocks,\"Seats\n(most)\",\"a, b\"\n").detail_columns
+    == ["Seats\n(most)", "a, b"]
+  expect stray_quote_lines("\nroom,blocks,\"Seats,\nat most\"\n{each("", "Hall,,9\n")}") == [2]
+  expect stray_quote_lines(typed_rooms, "{event_header},\"a\r\nb,\",\"c,\nd\"\n") == [1]
+  expect stray_quote_lines("room,\"blocks\nHall,\"\n") == [1]
+}
+
+test "each row that could be two is named once, where it starts, even if it's ragged or blank" {
+  rows = "A,\"\nB,\nC,\"\n" + "\nD,\n" + "E,\"\n\",F\n" + ",\"\n\",\n"
+  expect stray_quote_lines("room,blocks\n" + rows) == [2, 7, 9]
+}
+
+test "a row needs the commas between the header's cells, named or not, and none from inside them" {
+  expect stray_quote_lines("room,blocks,\"a,b\"\nHall,,\"x\n,,\"\n") == [2]
+  expect stray_quote_lines("room,blocks,a,\nHall,,\"x,\n,,\",\n") == [2]
+  expect read_rooms("room,blocks,a,\nHall,,\"x,\n,\",\n") succeeds
+}
+
+// No two pieces make a date by being side by side.
+table Piece  | text: Str          | commas: Int | is_date: Bool {
+  comma      | ","                | 1           | false
+  list       | ", a,, b,"         | 4           | false
+  lf         | "\n"               | 0           | false
+  crlf       | "\r\n"             | 0           | false
+  lone_cr    | "\r."              | 0           | false
+  quote      | "\"\""             | 0           | false
+  date       | "2027-03-04"       | 0           | true
+  any_digits | "x99999-99-999"    | 0           | true
+  short_date | " 2027-03-4 "      | 0           | false
+  slashes    | " 2027/03/04 "     | 0           | false
+  split_date | " 2027-\"\"03-04 " | 0           | false
+}
+
+test "a row is refused for its quotes exactly when some cut gives two that could be rows" (
+  first: List<Piece>,
+  last: List<Piece>,
+  is_event: Bool,
+) {
+  // The row's own cells come between the two drawn ones, and have just a row's commas and dates.
+  commas = if is_event { 8 } else { 3 }
+  var outer_parts = List<List<Piece>>()
+  for at, piece in first {
+    if piece is :lf | :crlf { outer_parts.push(copy first[..at]) }
+  }
+
+  for at, piece in last {
+    if piece is :lf | :crlf { outer_parts.push(copy last[at..]) }
+  }
+
+  is_refused = outer_parts.any(part => {
+    part.sum(piece => piece.commas) >= commas and (not is_event or part.any(piece => piece.is_date))
+  })
+
+  (a, z) = (first.map(piece => piece.text).join(""), last.map(piece => piece.text).join(""))
+  lines = if is_event {
+    cells = "1,Talk,Hall,2027-03-04 10:00,2027-03-04 11:00,,"
+    stray_quote_lines(typed_rooms, "a,{event_header},z\n\"{a}\",{cells},\"{z}\"\n")
+  } else {
+    stray_quote_lines("a,room,blocks,z\n\"{a}\",Hall,,\"{z}\"\n")
+  }
+
+  if is_refused { expect lines == [2] } else { expect lines.is_empty() }
 }
