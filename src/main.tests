@@ -236,7 +236,11 @@ test "a note is accepted if one side of its line break lacks a comma or a date" 
     events = "id,title,room,start,end,setup,cleanup,description\n"
       + "A,Crafts,Hall,2027-03-04 10:00,2027-03-04 11:00,,,\"All welcome.\n"
       + "Bring pens, paper, glue, tape, card, ink, wool, felt, pins and string.\"\n"
-    expect convert_files(rooms, events) == clean_run("Rooms: 1\nResources: 1\nBookings: 1\n")
+    expect convert_files(rooms, events) == clean_run(
+      "Rooms: 1\nResources: 1\nBookings: 1\n"
+        + "Room columns with no effect: \"notes\"\n"
+        + "Event columns with no effect: \"description\"\n"
+    )
   })
 }
 
@@ -379,6 +383,7 @@ test "a heading with other words in it is only copied" with scenarios {
       Rooms: 2
       Resources: 1
       Bookings: 2
+      Room columns with no effect: "setup notes", "blocks of seats"
 
       One-way restrictions, which the new system won't enforce: 0
 
@@ -392,6 +397,36 @@ test "a heading with other words in it is only copied" with scenarios {
     expect convert_files(rooms, talk_then_chess) == CommandResult { exit_code: 0, stdout: printed }
     expect read_file("new/rooms.csv")
       == "room,resources,setup notes,blocks of seats\nHall,R1,30 chairs,4\nEast,R1,,2\n"
+  })
+}
+
+test "headings that are nearly right are named in the report, even if unfilled" with scenarios {
+  with_example(() => {
+    write_file("rooms", "room,setup (min),blocks,Cleanup,floor\nHall,30,,15,\n")
+    write_file(
+      "events",
+      "id,title,room,start,end,setup,cleanup,repeat,until,exceptions\n"
+        + "S,Story time,Hall,2027-03-04 10:00,2027-03-04 11:00,,,weekly,2027-03-25,2027-03-11\n",
+    )
+    expect run_command("rooms events --out new --closed 2027-03-18") == clean_run(
+      "Rooms: 1\nResources: 1\nBookings: 3\nSkipped on closed days: 1\n"
+        + "Room columns with no effect: \"setup (min)\", \"floor\"\n"
+        + "Event columns with no effect: \"exceptions\"\n"
+    )
+  })
+}
+
+test "a column is named as it was written, but can't forge a line of the report" with scenarios {
+  with_example(() => {
+    rooms = "room,blocks,setup,\nStory,Quiet,10,\nQuiet,,,\n"
+    events = " Repeats ,id,title,room,start,end,setup,cleanup,\"Seats\n(most)\"\n"
+      + "weekly,S,Story time,Story,2027-03-04 10:00,2027-03-04 11:00,,,20\n"
+    printed = "Rooms: 2\nResources: 2\nBookings: 1\n"
+      + "Event columns with no effect: \" Repeats \", \"Seats\u{fffd}(most)\"\n"
+      + "\nOne-way restrictions, which the new system won't enforce: 1\n"
+      + "  Story blocks Quiet, but not the other way around\n"
+      + no_overlaps
+    expect convert_files(rooms, events) == CommandResult { exit_code: 1, stdout: printed }
   })
 }
 

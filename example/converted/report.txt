@@ -1,6 +1,8 @@
 Rooms: 7
 Resources: 5
 Bookings: 7
+Room columns with no effect: "seats"
+Event columns with no effect: "contact"
 
 One-way restrictions, which the new system won't enforce: 1
   Makerspace blocks Study room, but not the other way around
