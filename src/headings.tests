@@ -1,5 +1,7 @@
 // The claims say where each cell goes once its heading is matched. These tests are about headings
 // that a person meant for a column that matters, and that don't quite match it.
+import server/scenarios { run_command, write_file }
+import ./main
 import ./old_calendar { read_events, read_rooms }
 
 type Column = blocks | setup | cleanup
@@ -105,4 +107,34 @@ test "no other column is guarded, in the room table or among the events" {
   expect room_table.detail_columns == ["room 2", "block", "2", "-"]
   header = "id,title,room,start,end,setup,cleanup,Set up,cleanup 2,blocks 2\n"
   expect read_events(header, room_table).detail_columns == ["Set up", "cleanup 2", "blocks 2"]
+}
+
+type Word = room | blocks | setup | cleanup | start | repeat | until | exceptions | floor
+
+// No column that has an effect would take "?", so a run that accepts one has passed it over.
+test "whatever its heading, a cell that's passed over has its column named in the report" (
+  heading: Heading,
+  word: Word,
+) with scenarios {
+  scenarios.run(main.main, autostart: false, () => {
+    for stem in [heading.typed(), copy word.name] {
+      for ending in ["", "s", " (min)", "\u{200b}"] {
+        typed = stem + ending
+        shown = typed.replace("\n", "\u{fffd}").replace("\t", "\u{fffd}")
+        for file in ["Room", "Event"] {
+          var rooms = "room,blocks\nHall,"
+          var events = "id,title,room,start,end,setup,cleanup\n"
+            + "1,Talk,Hall,2027-03-04 10:00,2027-03-04 11:00,,"
+          edit text = if file == "Room" { rooms } else { events }
+          text = text.replace("\n", ",\"{typed}\"\n") + ",?"
+          write_file("rooms", rooms)
+          write_file("events", events)
+          run = run_command("rooms events")
+          if ending == "" and run.exit_code == 2 { continue }
+          expect run.exit_code == 0
+          expect run.stdout.contains("Bookings: 1\n{file} columns with no effect: \"{shown}\"\n\n")
+        }
+      }
+    }
+  })
 }

@@ -94,6 +94,11 @@ fn description(days: Days, stay: Stay) -> Text {
     + ", setup {stay.setup} min, cleanup {stay.cleanup} min\n"
 }
 
+fn no_effect_line(file: Str, headings: [Text]) -> Text {
+  if headings.is_empty() { return "" }
+  "{file} columns with no effect: \"" + headings.join("\", \"") + "\"\n"
+}
+
 fn section(heading: Str, items: [Text]) -> Text { "\n{heading}: {items.size}\n{items.join("")}" }
 
 data Pair { x: Stay, y: Stay, overlap: Text }
@@ -245,8 +250,10 @@ fn expect_model(calendar: Calendar, repeats: Repeats?, seed: u32, closures: [Clo
         "Skipped on closed days: {planned.size - stays.size}\n"
       }
 
+      columns = no_effect_line("Room", copied_headings(calendar.copied_room_columns))
+        + no_effect_line("Event", copied_headings(calendar.copied_event_columns))
       lists = expected_lists(calendar, stays)
-      expect run.stdout == totals + skipped + lists
+      expect run.stdout == totals + skipped + columns + lists
       expect read_file("new/report.txt") == run.stdout
       expect run.exit_code == if lists.count(": 0\n") == 4 { 0 } else { 1 }
     },
