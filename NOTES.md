@@ -16,6 +16,7 @@
 10. No booking is advertised to start on a closed date.
 11. The bookings that start on open dates are just those that there would be without `--closed`, with the same ids and times.
 12. Stray quotes under the header, however many, never run two rows together, if each has all of its commas and, for an event, a date. A row without those can be missed, which is the limit of rules 4 to 6.
+13. The report names every copied column that had no effect.
 
 ## Other rules
 - Both the old calendar's files and the new system's are CSV, with the columns that README.md gives. A file needn't end in a line break.
@@ -44,6 +45,7 @@
 - A heading of the room table that only resembles `blocks`, `setup` or `cleanup` is a mistake on the header's line, which names both. For that rule, a space is any whitespace, even a line break, and a hyphen is `-`, U+2010 or U+2011, but not a dash. The events file has the same check for `repeat`, `until` and `except`, and for no others.
 - Mistakes in `--closed` are all listed, before either file is read. Others are listed for one file at a time, rooms first, and those in a file's shape come before those in its values. Fixing some may show more.
 - The report lists each pair of bookings once. Within a list, the pairs from the same two rows, or from the same one, are a group, which stands where its first pair would. Pairs are in order of their earlier booking, and then of their later one. Bookings are ordered by reserved start, and by their place in bookings.csv if those tie.
+- Where it names a column with no effect, a quote inside the heading isn't doubled or escaped.
 - It lists each one-way restriction once, in the order that the table has them, and shows control characters as U+FFFD.
 - `--out` refuses a path that ends in `.` or `..`, or is a link to a folder, whether or not the folder is empty. It exits with 3, and says to "give a new or empty folder by its own name". A link may be on the way to the folder, and `NAME/./` will do for `NAME`.
 - The folder's parent has to exist. A run that's killed may leave a hidden `.partial-tree-of-NAME` there, which the next run removes.

@@ -45,7 +45,15 @@ The room table is refused if a heading isn't `blocks`, `setup` or `cleanup`, but
 spaces, hyphens, underscores and digits 0 to 9, in any case. So `blocks 2`, `Set up` and `clean-up`
 are refused. The events file has the same rule for `repeat`, `until` and `except`. That's the only
 check: any other heading, such as `setup notes`, `setup (min)`, `repeats`, `exceptions` or a
-misspelled `claenup`, is copied with no effect and no warning.
+misspelled `claenup`, is copied with no effect. The report names those columns, after `Bookings:` and
+any `Skipped on closed days:`, so look there for one that was meant to match:
+
+    Room columns with no effect: "setup (min)", "floor"
+    Event columns with no effect: "exceptions"
+
+Each line has all of that file's copied columns, even unfilled ones, apart from a room's `setup` and
+`cleanup`. They're in the file's order, as they were written. A line with none is left out, and they
+don't change the exit code.
 
 ## Stray quotes
 
@@ -118,7 +126,7 @@ is replaced by a new one, so it doesn't keep its group or access list.
 | resources.csv | Each resource (R1, R2, …) and the rooms that use it. |
 | rooms.csv | Each room and the resources that a booking of it takes. |
 | bookings.csv | Each booking, in order of row and then of date, with `reserved_start`, `reserved_end` and `resources`. |
-| report.txt | The printed report: one-way restrictions, newly exposed clashes, clashes that were already in the advertised times, and bookings that overlap across a one-way restriction. |
+| report.txt | The printed report: columns with no effect, one-way restrictions, newly exposed clashes, clashes that were already in the advertised times, and bookings that overlap across a one-way restriction. |
 
 The CSV files are for importing, so cells aren't guarded against a spreadsheet taking them for formulas.
 
@@ -180,6 +188,7 @@ are the same.
 **Only tested:**
 - The report's text, including its counts, that it prints all that was found, which pairs it gathers
   and in what order, and the order of the one-way restrictions within one row.
+- That the report names every copied column that had no effect, and no other.
 - Which words `repeat` takes and what they mean, including how many weeks and which weekday.
 - Reading the command line, including that each use of `--closed` counts.
 - resources.csv, and that resources are few.

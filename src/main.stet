@@ -37,8 +37,9 @@ spec fn was_made(converted: Conversion, rooms: [Room], bookings: [Booking]) -> B
 // The harm: a run without --out says that all is well, having looked at only part of the calendar.
 claim before conversion.convert(rooms, bookings) { were_read(rooms, bookings) }
 
-claim before report.write(rooms, schedule, converted, _) {
-  was_made(converted, rooms, schedule.bookings)
+claim before report.write(room_table, schedule, converted, _) {
+  was_made(converted, room_table.rooms, schedule.bookings)
+    and (any old_calendar.read_rooms(_) returned found { identical(found, room_table) })
     and any old_calendar.read_events(_, _, _) returned found { identical(found, schedule) }
 }
 
@@ -105,7 +106,7 @@ fn save(folder: cli.File, room_table: RoomTable, schedule: Schedule, converted: 
     tree.add_file("resources.csv", fill: add => add(new_system.resources_file(rooms, plan)))
     tree.add_file("rooms.csv", fill: add => add(new_system.rooms_file(room_table, plan)))
     tree.add_file("bookings.csv", fill: add => add(new_system.bookings_file(schedule, rooms, plan)))
-    tree.add_file("report.txt", fill: add => report.write(rooms, schedule, converted, add))
+    tree.add_file("report.txt", fill: add => report.write(room_table, schedule, converted, add))
   }) catch e {
     reason = if is_named_indirectly(folder) {
       "give a new or empty folder by its own name"
@@ -165,7 +166,7 @@ fn run(options: Options) -> Outcome {
   converted = conversion.convert(room_table.rooms, schedule.bookings)
   if options.out is some(folder) { save(folder, room_table, schedule, converted) }
 
-  io.with_stdout(add => report.write(room_table.rooms, schedule, converted, add)) catch e {
+  io.with_stdout(add => report.write(room_table, schedule, converted, add)) catch e {
     fail Stop {
       outcome: :output_failed,
       lines: ["{program}: the report is incomplete: {e.unquoted()}"],

@@ -32,6 +32,11 @@ fn RoomTable.find(self, name: Str) -> RoomId? {
   @ids.get(unicode.name_key(name))
 }
 
+// The headings of the columns that are only copied.
+pub fn RoomTable.columns_with_no_effect(self) -> List<Text> {
+  @detail_columns.filter(heading => unicode.name_key(heading) is not "setup" | "cleanup")
+}
+
 pub data Schedule {
   bookings: List<Booking>,
   detail_columns: List<Text>,

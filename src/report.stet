@@ -3,7 +3,7 @@ import printf
 import ./bookings { Booking, Span }
 import ./clashes { Finding, Kind }
 import ./conversion { Conversion }
-import ./old_calendar { Schedule }
+import ./old_calendar { RoomTable, Schedule }
 import ./rooms { Room }
 import ./wall_clock
 
@@ -14,12 +14,20 @@ table heading(kind: Kind) -> Str {
 }
 
 // Passes the report on a line at a time, since n bookings can make n * n / 2 findings.
-pub fn write<E>(rooms: [Room], schedule: Schedule, converted: Conversion, add: fn([u8]) fails E) {
+pub fn write<E>(
+  room_table: RoomTable,
+  schedule: Schedule,
+  converted: Conversion,
+  add: fn([u8]) fails E,
+) {
+  rooms = room_table.rooms
   bookings = schedule.bookings
   add(line("Rooms: {rooms.size}"))
   add(line("Resources: {converted.plan.resource_count}"))
   add(line("Bookings: {bookings.size}"))
   if schedule.skipped is some(count) { add(line("Skipped on closed days: {count}")) }
+  add(no_effect_line("Room", room_table.columns_with_no_effect()))
+  add(no_effect_line("Event", schedule.detail_columns))
 
   add("\nOne-way restrictions, which the new system won't enforce: {converted.one_way.size}\n")
   for restriction in converted.one_way {
@@ -50,6 +58,13 @@ pub fn write<E>(rooms: [Room], schedule: Schedule, converted: Conversion, add: f
       previous = group
     }
   }
+}
+
+// One of these may be a heading that was meant to match. With none, there's no line.
+fn no_effect_line(file: Str, columns: [Text]) -> Text {
+  if columns.is_empty() { return "" }
+  quoted = columns.map(column => "\"{column}\"")
+  line("{file} columns with no effect: {quoted.join(", ")}")
 }
 
 // Within one list, the pairs that come from the same rows are shown as one problem.
