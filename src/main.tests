@@ -1,6 +1,7 @@
 // These tests run the real main on a simulated machine.
 import server/scenarios {
-  CommandResult, check_all_or_nothing, check_concurrent, read_file, run_command, write_file,
+  CommandResult, check_all_or_nothing, check_concurrent, main_host, read_file, run_command,
+  write_file,
 }
 
 const example_rooms: [u8] = embed "../example/rooms.csv"
@@ -435,6 +436,23 @@ test "`--out .` is refused, and says what to do" with scenarios {
     expect run_command("rooms events --out .") == CommandResult {
       exit_code: 3,
       stderr: "room-conflicts: can't write .: give a new or empty folder by its own name\n",
+    }
+  })
+}
+
+const already_there = "it's already there; name a new folder, or an empty one that you own\n"
+const other_user = 4321
+
+test "an empty folder that another user owns isn't just told to be empty" with scenarios {
+  with_example(() => {
+    main_host().run_function(() => {
+      io.make_folders("theirs")
+      file_details.chown("theirs", other_user, none)
+    })
+
+    expect run_command("rooms events --out theirs") == CommandResult {
+      exit_code: 3,
+      stderr: "room-conflicts: can't write theirs: {already_there}",
     }
   })
 }
