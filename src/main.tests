@@ -456,3 +456,30 @@ test "an empty folder that another user owns isn't just told to be empty" with s
     }
   })
 }
+
+type Target = missing | empty_folder | used_folder | file
+
+test "whoever does as the advice on --out says has the files saved, and nobody else"
+    with scenarios {
+  with_example(() => {
+    (target, is_theirs) = (each(Target.all), each(false, true))
+    main_host().run_function(() => {
+      if target is :empty_folder | :used_folder { io.make_folders("new") }
+      if target is :used_folder { io.save("new/kept.txt", "mine\n") }
+      if target is :file { io.save("new", "mine\n") }
+      if is_theirs and target is not :missing { file_details.chown("new", other_user, none) }
+    })
+
+    ran = run_command("rooms events --out new")
+    if target is :missing or (target is :empty_folder and not is_theirs) {
+      expect ran.exit_code == 1 and read_file("new/bookings.csv") == converted_bookings
+    } else {
+      expect ran == CommandResult {
+        exit_code: 3,
+        stderr: "room-conflicts: can't write new: {already_there}",
+      }
+
+      expect read_file("new/bookings.csv") is none
+    }
+  })
+}
