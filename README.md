@@ -118,8 +118,8 @@ a mistake on its line, so move or remove it.
 
 ## What it writes
 
-The folder has to be new or empty, and named by its own name, not as `.` or by a link. An empty one
-is replaced by a new one, so it doesn't keep its group or access list.
+The folder has to be a new one, or an empty one that you own. It has to be named by its own name, not
+as `.` or by a link. An empty one is replaced by a new one, so it doesn't keep its group or access list.
 
 | File | Has |
 |-|-|
@@ -200,7 +200,7 @@ are the same.
   its commas and, for an event, a date.
 - That the named files are the ones read, that each text is saved under the right name, that a failed
   save is reported, and the exit code that the command ends with.
-- That `--out` refuses `.` and a link to a folder, and what it says.
+- That `--out` refuses `.`, a link to a folder and another user's folder, and what it says.
 - That the folder appears whole or not at all and replaces no file, with simulated crashes, disk
   faults and two runs at once.
 

@@ -111,7 +111,7 @@ fn save(folder: cli.File, room_table: RoomTable, schedule: Schedule, converted: 
     reason = if is_named_indirectly(folder) {
       "give a new or empty folder by its own name"
     } else if e.code == "exists" {
-      "it's already there; name a new or empty folder"
+      "it's already there; name a new folder, or an empty one that you own"
     } else {
       "{e}"
     }

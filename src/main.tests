@@ -11,6 +11,7 @@ const converted_resources: Str = embed "../example/converted/resources.csv"
 const converted_rooms: Str = embed "../example/converted/rooms.csv"
 const converted_bookings: Str = embed "../example/converted/bookings.csv"
 const event_header = "id,title,room,start,end,setup,cleanup\n"
+const already_there = "it's already there; name a new folder, or an empty one that you own\n"
 
 fn with_example(scene: fn()) {
   scenarios.run(
@@ -86,7 +87,7 @@ test "no file is replaced" with scenarios {
     target = each("kept", "kept/rooms.csv", "rooms")
     expect run_command("rooms events --out {target}") == CommandResult {
       exit_code: 3,
-      stderr: "room-conflicts: can't write {target}: it's already there; name a new or empty folder\n",
+      stderr: "room-conflicts: can't write {target}: {already_there}",
     }
 
     expect read_file("kept/rooms.csv") == "edited by hand"
@@ -440,7 +441,6 @@ test "`--out .` is refused, and says what to do" with scenarios {
   })
 }
 
-const already_there = "it's already there; name a new folder, or an empty one that you own\n"
 const other_user = 4321
 
 test "an empty folder that another user owns isn't just told to be empty" with scenarios {

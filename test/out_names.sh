@@ -3,7 +3,7 @@
 set -eu
 example=$(dirname "$0")/../example
 own_name='give a new or empty folder by its own name'
-taken="it's already there; name a new or empty folder"
+taken="it's already there; name a new folder, or an empty one that you own"
 
 convert() {
   code=0
