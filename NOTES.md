@@ -1,7 +1,7 @@
 # Notes
 
 ## Open questions about the spec
-- What should `--closed` do with a single event on a closed date, or a series whose remaining dates are all closed? Nothing may be booked on such a date, but skipping it would drop the whole row unnamed, perhaps with exit code 0, against rule 6. So for now each is a mistake on its row's line, and nothing is written until the row is moved or removed. To skip such rows instead, rule 6 has to change.
+None.
 
 ## Rules that must always hold
 1. Two rooms share a resource exactly when the old table says they block each other both ways.
@@ -28,12 +28,13 @@
 - Blocking isn't passed along: the two halves of a hall don't block each other through the hall.
 - Resources are kept few, but needn't be the fewest possible. How many there are, and their numbers, can change with the table or the order of its rows, so import the files of one run together.
 - Room names and headings match whatever their case and the spaces around them. The output spells a room as its own row does. Ids are case-sensitive.
-- A room's name can't have a semicolon, and a blocked room needs a row of its own.
+- A room's name can't have a semicolon, and a blocked room needs a row of its own. A room's name under a copied heading blocks nothing.
 - An event has to end after it starts, and its reserved time has to be within the years 0000 to 9999. A series' excepted or closed dates aren't held to that, even its first.
 - In `every N weeks`, N may have leading zeros, and the word is `weeks` even for 1.
 - `until` and the entries of `except` are dates alone, with no time. A date that fits `repeat`, but is before the start or after `until`, isn't a date of the series, so it's a mistake in `except`.
 - On a row that doesn't repeat, anything but spaces in `until` or `except` is a mistake, even a lone semicolon.
 - A series with only one date still has that date in its id. A single event may be called `S1@2027-03-04` if S1 has no booking on that date, as when it's excepted or closed. The report doesn't gather it with S1.
+- A single event on a closed date, or a series with no open date, is a mistake on its row's line, since skipping the row would break rule 6.
 - The entries of `--closed` are dates alone, with no time, and a range has no spaces around its `..`. A comma at either end makes a blank entry.
 - Setup and cleanup are settled separately, and only from the event's own room, never from one that it blocks. The report shows the minutes so settled.
 - Bad minutes in the room table are a mistake on that line, even if no event uses the room. Minutes that are only too many for an event's years are a mistake on the event's line.
