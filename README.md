@@ -136,6 +136,8 @@ The CSV files are for importing, so cells aren't guarded against a spreadsheet t
 - If a file is accepted, no row is lost unless it's blank, and each cell goes where its heading says.
   That's proved for the rows as CSV sees them. A line between stray quotes isn't one of those, and
   can be lost: see "Stray quotes".
+- A row's text is judged to be two rows exactly when it can be cut as "Stray quotes" says, and an
+  accepted file has no such row under its header. That's only tested for a row whose cells are blank.
 - Each row of the table becomes one room, in order, which blocks exactly the rooms that the row names,
   and has the row's setup and cleanup, or none where the cell is blank or the column isn't there.
 - Each single event's row becomes one booking, with that row's id, title, room, advertised times,
@@ -196,8 +198,9 @@ are the same.
   numbers of mistakes.
 - That a heading is refused if it's repeated or reserved, or only resembles `blocks`, `setup` or
   `cleanup` in the room table, or `repeat`, `until` or `except` among the events.
-- That stray quotes under the header, however many, never run two rows together, if each has all of
-  its commas and, for an event, a date.
+- That the rule for stray quotes is enough: however many there are under the header, they never run
+  two rows together, if each has all of its commas and, for an event, a date.
+- That a heading with both a line break and a comma is refused.
 - That the named files are the ones read, that each text is saved under the right name, that a failed
   save is reported, and the exit code that the command ends with.
 - That `--out` refuses `.`, a link to a folder and another user's folder, and what it says.

@@ -8,7 +8,7 @@ import ./bookings { Booking, Event, Span, dated_id, dates_have_own_ids }
 import ./closed_days { ClosedDays }
 import ./rooms { Room, RoomId }
 import ./series { Booked, are_by_row_and_date }
-import ./sheet { Mistake, Row, Sheet, is_sheet_of, records_in }
+import ./sheet { Mistake, Row, Sheet, are_single_rows, is_sheet_of, records_in }
 import ./wall_clock { Minutes, WallTime }
 
 pub type RoomTable {
@@ -58,6 +58,10 @@ pub spec fn RoomTable.is_read_from(self, records: [List<Text>]) -> Bool {
 pub fn read_rooms(bytes: [u8]) -> RoomTable {
   claim if succeeds {
     records_in(bytes) is some(records) and result.is_read_from(records)
+  }
+
+  claim if succeeds {
+    records_in(bytes) is some(records) and are_single_rows(records, has_dates: false)
   }
 
   file = sheet.parse(bytes, known: ["room", "blocks"], reserved: ["resources"], guarded: [
@@ -290,6 +294,10 @@ pub fn read_events(
     records_in(bytes) is some(records) and result.is_read_from(records, room_table, closed)
   }
 
+  claim if succeeds {
+    records_in(bytes) is some(records) and are_single_rows(records, has_dates: true)
+  }
+
   // The harm: an event goes missing, here or in an import that keeps one booking for each id.
   claim if succeeds {
     records_in(bytes) is some(records) and every row in 0..records.size - 1 {
@@ -320,7 +328,15 @@ pub fn read_events(
     has_dates: true,
   )
 
+  prove records_in(bytes) is some(records)
+    and is_sheet_of(
+      file,
+      records,
+      ["id", "title", "room", "start", "end", "setup", "cleanup", "repeat", "until", "except"],
+      optional: ["repeat", "until", "except"],
+    )
   booked = book_all(file.rows, room_table, closed)
+  prove are_booked_from(booked.bookings, file.rows, room_table, closed)
   skipped = if closed.is_empty() { none } else { booked.skipped }
   Schedule { bookings: booked.bookings, detail_columns: file.detail_columns, skipped }
 }

@@ -1,7 +1,7 @@
 // Reads a CSV file that people keep by hand, and collects the mistakes in it.
 import csv
 import unicode
-import ./stray_quotes { RowShape, could_be_two_rows }
+import ./stray_quotes { RowShape, can_be_cut, could_be_two_rows }
 
 const stray_quote =
   "a quoted cell runs over what looks like another row; check for a stray quote or a ditto mark"
@@ -86,6 +86,17 @@ pub spec fn is_sheet_of(
     and every at, row in sheet.rows { is_row_of(row, records[at + 1], header, known) }
 }
 
+spec fn is_run_together(cells: [Text], header: [Text], has_dates: Bool) -> Bool {
+  commas = Size.of(header.size - 1) else return false
+  cells.any(cell => cell.has('\n'))
+    and can_be_cut(cells.join(","), RowShape { commas, has_date: has_dates })
+}
+
+// None of the records after the header could be two rows.
+pub spec fn are_single_rows(records: [List<Text>], has_dates: Bool) -> Bool {
+  every at in 1..records.size { not is_run_together(records[at], records[0], has_dates) }
+}
+
 // What the CSV library finds in a file, apart from its blank rows. Only claims call this.
 pub fn records_in(bytes: [u8]) -> List<List<Text>>? {
   records = csv.rows(try bytes.utf8(), ',') catch _ { return none }
@@ -107,6 +118,10 @@ pub fn parse(
   proved require not optional.has("")
   claim if succeeds {
     records_in(bytes) is some(records) and is_sheet_of(result, records, known, optional)
+  }
+
+  claim if succeeds {
+    records_in(bytes) is some(records) and are_single_rows(records, has_dates)
   }
 
   var mistakes = List<Mistake>()
@@ -170,6 +185,8 @@ fn filled_rows(
     result.map(row => row.1) == csv.rows(text, ',').filter(cells => is_filled(cells))
   }
 
+  claim if succeeds and mistakes.is_empty() { are_single_rows(result.map(row => row.1), has_dates) }
+
   var reader = csv.reader(text, ','), rows = List<(Size, List<Text>)>()
 
   // The records that have been seen, and those that the reader has left, make up the whole text.
@@ -182,6 +199,9 @@ fn filled_rows(
     invariant records[seen.size..] == csv.table_of(reader.remaining(), ',')
     invariant csv.is_table(whole, ',', reader.max_cells)
       == csv.is_table(reader.remaining(), ',', reader.max_cells)
+    invariant if mistakes.is_empty() {
+      every at in 1..rows.size { not is_run_together(rows[at].1, rows[0].1, has_dates) }
+    }
 
     has_row = reader.next() catch e { fail one_mistake(e.line, "{e.kind.message()}") }
     if not has_row {
