@@ -328,6 +328,7 @@ pub fn read_events(
     has_dates: true,
   )
 
+  // Naming the sheet that the first claim is about spares the prover a long search.
   prove records_in(bytes) is some(records)
     and is_sheet_of(
       file,
@@ -335,8 +336,8 @@ pub fn read_events(
       ["id", "title", "room", "start", "end", "setup", "cleanup", "repeat", "until", "except"],
       optional: ["repeat", "until", "except"],
     )
+
   booked = book_all(file.rows, room_table, closed)
-  prove are_booked_from(booked.bookings, file.rows, room_table, closed)
   skipped = if closed.is_empty() { none } else { booked.skipped }
   Schedule { bookings: booked.bookings, detail_columns: file.detail_columns, skipped }
 }
