@@ -212,6 +212,7 @@ rooms and up to 12 events. Those cross midnights, leap days and new years, have 
 from rooms and from events, and are typed with their columns in any order and with copied ones among
 them. They're drawn with and without series, of each kind and with exceptions, and with and without
 closed days. A script converts 201,600 events in 300 rooms, which takes about half a second and 180 MB.
+It also puts them all between two ditto marks.
 Another converts 100 series of 2,000 dates, and compares its bookings and pairs with those of the same
 calendar typed row by row. It also checks that closing days takes out just their bookings.
 

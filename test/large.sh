@@ -38,3 +38,15 @@ code=0
 [ "$code" = 1 ]
 cmp report timed-report
 cmp new/bookings.csv timed/bookings.csv
+
+# Two ditto marks that run all of the events into one row are noticed, on that row's first line.
+sed -e '2s/Class/"/' -e '$s/Talk/"/' events.csv > dittos.csv
+code=0
+"$PROGRAM" rooms.csv dittos.csv 2> errors || code=$?
+[ "$code" = 2 ]
+grep -q '^dittos.csv:2: .*stray quote' errors
+
+# With dates only on its last line, it's one long title, and none of its 201,599 cuts gives two rows.
+sed '$!s/2027-/27-/g' dittos.csv > long-title.csv
+"$PROGRAM" rooms.csv long-title.csv > report
+grep -qx 'Bookings: 1' report
