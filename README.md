@@ -68,7 +68,9 @@ rows together. So these are mistakes, on the line where the row starts:
 
 That refuses some real notes and headings. If the cell is meant, take out its line breaks.
 
-A row can still be missed, with no warning, if it lacks a comma, or is an event's with no date.
+A row can still be missed, with no warning, if it lacks a comma, or is an event's with no date. A stray
+quote in the header can hide a row too, if it puts no comma in a heading. The report then shows that
+heading as a column with no effect.
 
 ## Repeating events
 
