@@ -1,7 +1,7 @@
 // The claims say where each cell goes once its heading is matched. These tests are about headings
 // that a person meant for a column that matters, and that don't quite match it.
 import server/scenarios { run_command, write_file }
-import ./main
+import ./command { event_headings, with_files }
 import ./old_calendar { read_events, read_rooms }
 
 type Column = blocks | setup | cleanup
@@ -91,9 +91,9 @@ test "a heading that only resembles one of a series' is refused among the events
   (typed, meant) = each(("except 2", "except"), ("Re-peat", "repeat"), ("UNTIL_", "until"))
   room_table = read_rooms("room,blocks,{meant},{typed}\n")
   expect room_table.detail_columns == [meant, typed]
-  header = "id,title,room,start,end,setup,cleanup{each("", ",repeat,until,except")}"
-  expect read_events("{header},{typed} notes\n", room_table).detail_columns == ["{typed} notes"]
-  _ = read_events("\n{header},{typed}\n", room_table) catch e {
+  headings = "{event_headings}{each("", ",repeat,until,except")}"
+  expect read_events("{headings},{typed} notes\n", room_table).detail_columns == ["{typed} notes"]
+  _ = read_events("\n{headings},{typed}\n", room_table) catch e {
     expect e.list.size == 1 and e.list[0].line == 2
     expect e.list[0].message.contains("\"{typed}\" resembles \"{meant}\"")
     return
@@ -105,8 +105,8 @@ test "a heading that only resembles one of a series' is refused among the events
 test "no other column is guarded, in the room table or among the events" {
   room_table = read_rooms("room,blocks,room 2,block,2,-\n")
   expect room_table.detail_columns == ["room 2", "block", "2", "-"]
-  header = "id,title,room,start,end,setup,cleanup,Set up,cleanup 2,blocks 2\n"
-  expect read_events(header, room_table).detail_columns == ["Set up", "cleanup 2", "blocks 2"]
+  events = "{event_headings},Set up,cleanup 2,blocks 2\n"
+  expect read_events(events, room_table).detail_columns == ["Set up", "cleanup 2", "blocks 2"]
 }
 
 type Word = room | blocks | setup | cleanup | start | repeat | until | exceptions | floor
@@ -116,7 +116,8 @@ test "whatever its heading, a cell that's passed over has its column named in th
   heading: Heading,
   word: Word,
 ) with scenarios {
-  scenarios.run(main.main, autostart: false, () => {
+  // One machine serves for all of the runs, each of which writes its own files.
+  with_files("", "", () => {
     for stem in [heading.typed(), copy word.name] {
       for ending in ["", "s", " (min)", "\u{200b}"] {
         typed = stem + ending

@@ -3,24 +3,17 @@ import server/scenarios {
   CommandResult, check_all_or_nothing, check_concurrent, main_host, read_file, run_command,
   write_file,
 }
+import ./command { event_header, with_files }
 
-const example_rooms: [u8] = embed "../example/rooms.csv"
-const example_events: [u8] = embed "../example/events.csv"
+const example_rooms: Str = embed "../example/rooms.csv"
+const example_events: Str = embed "../example/events.csv"
 const example_report: Str = embed "../example/converted/report.txt"
 const converted_resources: Str = embed "../example/converted/resources.csv"
 const converted_rooms: Str = embed "../example/converted/rooms.csv"
 const converted_bookings: Str = embed "../example/converted/bookings.csv"
-const event_header = "id,title,room,start,end,setup,cleanup\n"
 const already_there = "it's already there; name a new folder, or an empty one that you own\n"
 
-fn with_example(scene: fn()) {
-  scenarios.run(
-    main,
-    autostart: false,
-    files: [("rooms", example_rooms), ("events", example_events)],
-    scene,
-  )
-}
+fn with_example(scene: fn()) { with_files(example_rooms, example_events, scene) }
 
 test "the example's report" with scenarios {
   with_example(() => {
@@ -91,7 +84,7 @@ test "no file is replaced" with scenarios {
     }
 
     expect read_file("kept/rooms.csv") == "edited by hand"
-    expect read_file("rooms") == example_rooms.utf8()
+    expect read_file("rooms") == example_rooms
   })
 }
 

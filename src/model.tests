@@ -2,12 +2,12 @@
 import csv
 import random
 import server/scenarios { read_file, run_command }
+import ./command { with_files }
 import ./drawn_calendar {
   Calendar, Closure, Closures, Days, Entry, Grid, Margin, MarginColumn, Repeats, RoomNumber,
   closed_options, copied_cells, copied_headings, event_id, room_count, room_name, series_in,
   time_of_day,
 }
-import ./main
 
 // A number in the event's cell stands. A blank takes its own room's, or none if that gives none.
 fn settled(own: Margin?, column: MarginColumn?, room: RoomNumber) -> Int {
@@ -224,40 +224,35 @@ fn expect_model(calendar: Calendar, repeats: Repeats?, seed: u32, closures: [Clo
   rooms_in = calendar.room_file(edit typist)
   events_in = calendar.event_file(repeats, edit typist)
   options = closed_options(closures, calendar.days, edit typist)
-  scenarios.run(
-    main.main,
-    autostart: false,
-    files: [("rooms", rooms_in.bytes), ("events", events_in.bytes)],
-    () => {
-      run = run_command("rooms events --out new {options}")
-      mistakes = count_mistakes(calendar, repeats, stays)
-      if mistakes > 0 {
-        expect run.exit_code == 2 and run.stdout == "" and run.stderr.count("\n") == mistakes
-        expect read_file("new/bookings.csv") is none
-        return
-      }
+  with_files(rooms_in, events_in, () => {
+    run = run_command("rooms events --out new {options}")
+    mistakes = count_mistakes(calendar, repeats, stays)
+    if mistakes > 0 {
+      expect run.exit_code == 2 and run.stdout == "" and run.stderr.count("\n") == mistakes
+      expect read_file("new/bookings.csv") is none
+      return
+    }
 
-      expect run.stderr == ""
-      rooms = saved_rows("rooms.csv", ["room", "resources"], calendar.room_details(none))
-      resources = saved_rows("resources.csv", ["resource", "rooms"])
-      expect_rooms(calendar, rooms, resources)
-      expect_bookings(calendar, stays, rooms)
+    expect run.stderr == ""
+    rooms = saved_rows("rooms.csv", ["room", "resources"], calendar.room_details(none))
+    resources = saved_rows("resources.csv", ["resource", "rooms"])
+    expect_rooms(calendar, rooms, resources)
+    expect_bookings(calendar, stays, rooms)
 
-      totals = "Rooms: {room_count}\nResources: {resources.size}\nBookings: {stays.size}\n"
-      skipped = if closures.is_empty() {
-        ""
-      } else {
-        "Skipped on closed days: {planned.size - stays.size}\n"
-      }
+    totals = "Rooms: {room_count}\nResources: {resources.size}\nBookings: {stays.size}\n"
+    skipped = if closures.is_empty() {
+      ""
+    } else {
+      "Skipped on closed days: {planned.size - stays.size}\n"
+    }
 
-      columns = no_effect_line("Room", copied_headings(calendar.copied_room_columns))
-        + no_effect_line("Event", copied_headings(calendar.copied_event_columns))
-      lists = expected_lists(calendar, stays)
-      expect run.stdout == totals + skipped + columns + lists
-      expect read_file("new/report.txt") == run.stdout
-      expect run.exit_code == if lists.count(": 0\n") == 4 { 0 } else { 1 }
-    },
-  )
+    columns = no_effect_line("Room", copied_headings(calendar.copied_room_columns))
+      + no_effect_line("Event", copied_headings(calendar.copied_event_columns))
+    lists = expected_lists(calendar, stays)
+    expect run.stdout == totals + skipped + columns + lists
+    expect read_file("new/report.txt") == run.stdout
+    expect run.exit_code == if lists.count(": 0\n") == 4 { 0 } else { 1 }
+  })
 }
 
 test "the output matches the model" (calendar: Calendar, seed: u32) with scenarios {

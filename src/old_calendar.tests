@@ -1,8 +1,8 @@
-const halls = "room,blocks\nHall,East; west ;;EAST\nEast,hall\nWest,\n"
-const header = "id,title,room,start,end,setup,cleanup\n"
-const series_header = "id,title,room,start,end,setup,cleanup,repeat,until,except\n"
+import ./command { event_header, series_header }
 
-fn mistakes_in(room_file: Str, event_rows: Str = "", headings: Str = header) -> List<Text> {
+const halls = "room,blocks\nHall,East; west ;;EAST\nEast,hall\nWest,\n"
+
+fn mistakes_in(room_file: Str, event_rows: Str = "", headings: Str = event_header) -> List<Text> {
   _ = read_events(headings + event_rows, read_rooms(room_file)) catch e {
     return e.list.map(m => "{m.line}: {m.message}")
   }
@@ -29,16 +29,17 @@ test "each mistake in the room table is named, in order" {
 
 test "an event's cells go to the right fields, and a blank time for cleanup is none" {
   row = "7,Talk,WEST,1970-01-01 01:00,1970-01-01 02:00,15,\n"
-  expect read_events(header + row, read_rooms(halls)).bookings.map(booking => booking.event) == [
-    Event {
-      id: "7",
-      title: "Talk",
-      room: 2,
-      advertised: Span { start: 3600, end: 7200 },
-      setup: 15,
-      cleanup: 0,
-    },
-  ]
+  expect read_events(event_header + row, read_rooms(halls)).bookings.map(booking => booking.event)
+    == [
+      Event {
+        id: "7",
+        title: "Talk",
+        room: 2,
+        advertised: Span { start: 3600, end: 7200 },
+        setup: 15,
+        cleanup: 0,
+      },
+    ]
 }
 
 test "each event with a mistake is named, in order" {
@@ -179,7 +180,7 @@ test "a damaged series is read or refused, and never panics" (position: u16, new
 }
 
 test "a damaged file is read or refused, and never panics" (position: u16, new_byte: u8?) {
-  events = header + "7,\"A, b\",West,2027-03-04 10:00,2027-03-04T11:00:30,15,5\n"
+  events = event_header + "7,\"A, b\",West,2027-03-04 10:00,2027-03-04T11:00:30,15,5\n"
   _ = read_rooms(damaged(halls, position, new_byte)) catch e { expect not e.list.is_empty() }
   _ = read_events(damaged(events, position, new_byte), read_rooms(halls)) catch e {
     expect not e.list.is_empty()

@@ -1,21 +1,8 @@
 // These tests run the real main on calendars that have series.
-import server/scenarios { CommandResult, read_file, run_command }
-import ./main
+import server/scenarios { CommandResult }
+import ./command { expect_run, refusal }
 
 const halls = "room,blocks,setup,cleanup\nHall,East,30,30\nEast,Hall,,\n"
-
-fn expect_run(rooms: Str, events: Str, expected: CommandResult) {
-  files = [("rooms", rooms.bytes), ("events", events.bytes)]
-  scenarios.run(main.main, autostart: false, files: files, () => {
-    expect run_command("rooms events") == expected
-    expect run_command("rooms events --out new") == expected
-    if expected.exit_code == 2 {
-      expect read_file("new/report.txt") is none and read_file("new/bookings.csv") is none
-    } else {
-      expect read_file("new/report.txt") == expected.stdout
-    }
-  })
-}
 
 test "a weekly clash is shown as one problem" with scenarios {
   events = """
@@ -128,8 +115,8 @@ test "an exception has to be a date of the series" with scenarios {
     id,title,room,start,end,setup,cleanup,repeat,until,except
     S1,Story time,Hall,2027-03-04 10:00,2027-03-04 11:00,,,weekly,2027-04-01,2027-03-11;2027-03-19
     """
-  stderr = "events:2: except can only list dates of the series, not \"2027-03-19\"\n"
-  expect_run(halls, events, CommandResult { exit_code: 2, stderr })
+  message = "events:2: except can only list dates of the series, not \"2027-03-19\""
+  expect_run(halls, events, refusal(message))
 }
 
 test "a series has to start on its own kind of day" with scenarios {
@@ -138,8 +125,8 @@ test "a series has to start on its own kind of day" with scenarios {
     C,Chess,East,2027-03-04 11:00,2027-03-04 12:00,,,first Thursday,2027-06-30,
     B,Book club,Hall,2027-03-09 19:00,2027-03-09 20:00,,,first Tuesday,2027-06-30,
     """
-  stderr = "events:3: the start, 2027-03-09, isn't the first Tuesday of its month\n"
-  expect_run(halls, events, CommandResult { exit_code: 2, stderr })
+  message = "events:3: the start, 2027-03-09, isn't the first Tuesday of its month"
+  expect_run(halls, events, refusal(message))
 }
 
 test "a single event can't have the id of a series' booking" with scenarios {
@@ -148,8 +135,8 @@ test "a single event can't have the id of a series' booking" with scenarios {
     S1@2027-03-11,Puppets,East,2027-03-12 14:00,2027-03-12 15:00,,,,,
     S1,Story time,Hall,2027-03-04 10:00,2027-03-04 11:00,,,weekly,2027-04-01,
     """
-  stderr = "events:3: a booking on line 2 already has the id \"S1@2027-03-11\"\n"
-  expect_run(halls, events, CommandResult { exit_code: 2, stderr })
+  message = "events:3: a booking on line 2 already has the id \"S1@2027-03-11\""
+  expect_run(halls, events, refusal(message))
 }
 
 test "a series may have 2,000 dates before exceptions" with scenarios {
@@ -179,6 +166,6 @@ test "a series of 2,001 dates is refused, even if one is excepted" with scenario
     id,title,room,start,end,setup,cleanup,repeat,until,except
     D,Homework help,East,2027-01-01 15:00,2027-01-01 17:00,,,daily,2032-06-23,2027-12-25
     """
-  stderr = "events:2: the series has more than 2,000 dates\n"
-  expect_run(halls, events, CommandResult { exit_code: 2, stderr })
+  message = "events:2: the series has more than 2,000 dates"
+  expect_run(halls, events, refusal(message))
 }

@@ -1,29 +1,8 @@
 // These tests run the real main with --closed.
-import server/scenarios { CommandResult, read_file, run_command }
-import ./main
+import server/scenarios { CommandResult, run_command }
+import ./command { expect_run, refusal, series_header, with_files }
 
 const halls = "room,blocks,setup,cleanup\nHall,East;West,30,30\nEast,Hall,,\nWest,Hall,,\n"
-const header = "id,title,room,start,end,setup,cleanup,repeat,until,except\n"
-
-fn with_events(rows: Str, scene: fn()) {
-  events = header + rows
-  files = [("rooms", halls.bytes), ("events", events.bytes)]
-  scenarios.run(main.main, autostart: false, files: files, scene)
-}
-
-fn expect_run(rows: Str, options: Str, expected: CommandResult) {
-  with_events(rows, () => {
-    expect run_command("rooms events {options}") == expected
-    expect run_command("rooms events {options} --out new") == expected
-    if expected.exit_code == 2 {
-      expect read_file("new/report.txt") is none and read_file("new/bookings.csv") is none
-    } else {
-      expect read_file("new/report.txt") == expected.stdout
-    }
-  })
-}
-
-fn refusal(message: Str) -> CommandResult { CommandResult { exit_code: 2, stderr: "{message}\n" } }
 
 test "series skip a closed date, and don't clash on it" with scenarios {
   rows = """
@@ -50,7 +29,8 @@ test "series skip a closed date, and don't clash on it" with scenarios {
     Overlaps across a one-way restriction, which the new system won't notice: 0
 
     """
-  expect_run(rows, "--closed 2027-03-11", CommandResult { exit_code: 1, stdout })
+  options = "--closed 2027-03-11"
+  expect_run(halls, series_header + rows, CommandResult { exit_code: 1, stdout }, options)
 }
 
 test "a first date may be closed, and one that's excepted too isn't counted" with scenarios {
@@ -77,10 +57,8 @@ test "a first date may be closed, and one that's excepted too isn't counted" wit
     Overlaps across a one-way restriction, which the new system won't notice: 0
 
     """
-  expect_run(rows, "--closed ' 2027-03-11 ,2027-03-04..2027-03-11,2027-03-04'", CommandResult {
-    exit_code: 1,
-    stdout,
-  })
+  options = "--closed ' 2027-03-11 ,2027-03-04..2027-03-11,2027-03-04'"
+  expect_run(halls, series_header + rows, CommandResult { exit_code: 1, stdout }, options)
 }
 
 test "uses of the option add up, and skipping shifts nothing and needs no review" with scenarios {
@@ -103,11 +81,8 @@ test "uses of the option add up, and skipping shifts nothing and needs no review
     Overlaps across a one-way restriction, which the new system won't notice: 0
 
     """
-  expect_run(
-    rows,
-    "--closed 2027-12-31..2028-01-01 --closed 2027-12-24..2027-12-26",
-    CommandResult { exit_code: 0, stdout },
-  )
+  options = "--closed 2027-12-31..2028-01-01 --closed 2027-12-24..2027-12-26"
+  expect_run(halls, series_header + rows, CommandResult { exit_code: 0, stdout }, options)
 }
 
 test "setup, cleanup or a late end may reach into a closed day" with scenarios {
@@ -134,7 +109,8 @@ test "setup, cleanup or a late end may reach into a closed day" with scenarios {
     Overlaps across a one-way restriction, which the new system won't notice: 0
 
     """
-  expect_run(rows, "--closed 2027-03-05..2027-03-05", CommandResult { exit_code: 1, stdout })
+  options = "--closed 2027-03-05..2027-03-05"
+  expect_run(halls, series_header + rows, CommandResult { exit_code: 1, stdout }, options)
 }
 
 test "the report has the line even if nothing is skipped" with scenarios {
@@ -154,29 +130,27 @@ test "the report has the line even if nothing is skipped" with scenarios {
     Overlaps across a one-way restriction, which the new system won't notice: 0
 
     """
-  expect_run(rows, "--closed 2027-03-05..2027-03-10,2030-01-01..9999-12-31", CommandResult {
-    exit_code: 0,
-    stdout,
-  })
+  options = "--closed 2027-03-05..2027-03-10,2030-01-01..9999-12-31"
+  expect_run(halls, series_header + rows, CommandResult { exit_code: 0, stdout }, options)
 }
 
 test "a closed date has to exist" with scenarios {
   rows = "S1,Story time,Hall,2027-03-04 10:00,2027-03-04 11:00,,,weekly,2027-03-25,"
   message = `room-conflicts: --closed: "2027-02-30" isn't a date, or a range`
     + ` such as 2027-12-24..2027-12-31`
-  expect_run(rows, "--closed 2027-03-11,2027-02-30", refusal(message))
+  expect_run(halls, series_header + rows, refusal(message), "--closed 2027-03-11,2027-02-30")
 }
 
 test "a range can't end before it starts" with scenarios {
   rows = "S1,Story time,Hall,2027-03-04 10:00,2027-03-04 11:00,,,weekly,2027-03-25,"
   message = `room-conflicts: --closed: "2027-03-18..2027-03-11" ends before it starts`
-  expect_run(rows, "--closed 2027-03-18..2027-03-11", refusal(message))
+  expect_run(halls, series_header + rows, refusal(message), "--closed 2027-03-18..2027-03-11")
 }
 
 test "closed dates don't bring a series under the limit" with scenarios {
   rows = "D,Homework club,East,2027-03-04 15:00,2027-03-04 16:00,,,daily,2032-08-24,"
   message = "events:2: the series has more than 2,000 dates"
-  expect_run(rows, "--closed 2027-12-24..2027-12-31", refusal(message))
+  expect_run(halls, series_header + rows, refusal(message), "--closed 2027-12-24..2027-12-31")
 }
 
 test "a single event on a closed date is neither booked nor silently dropped" with scenarios {
@@ -185,20 +159,20 @@ test "a single event on a closed date is neither booked nor silently dropped" wi
     V,Voting,Hall,2027-03-11 {each("00:00", "23:59:59")},2027-03-12 01:00,,,,,
     """
   message = "events:3: the event starts on 2027-03-11, which is closed; move or remove it"
-  expect_run(rows, "--closed 2027-03-11", refusal(message))
+  expect_run(halls, series_header + rows, refusal(message), "--closed 2027-03-11")
 }
 
 test "a series with no open date isn't silently dropped" with scenarios {
   (exceptions, closed) = each(("", "2027-03-04..2027-03-11"), ("2027-03-04", "2027-03-11"))
   rows = "S1,Story time,Hall,2027-03-04 10:00,2027-03-04 11:00,,,weekly,2027-03-11,{exceptions}"
   message = "events:2: every date of the series is closed or excepted; move or remove it"
-  expect_run(rows, "--closed {closed}", refusal(message))
+  expect_run(halls, series_header + rows, refusal(message), "--closed {closed}")
 }
 
 test "an exception has to be a date of its series, even if it's closed" with scenarios {
   rows = "S1,Story time,Hall,2027-03-04 10:00,2027-03-04 11:00,,,weekly,2027-03-25,2027-03-12"
   message = `events:2: except can only list dates of the series, not "2027-03-12"`
-  expect_run(rows, "--closed 2027-03-12", refusal(message))
+  expect_run(halls, series_header + rows, refusal(message), "--closed 2027-03-12")
 }
 
 test "like an excepted date, a closed one leaves its id free, and needn't fit the years"
@@ -208,7 +182,7 @@ test "like an excepted date, a closed one leaves its id free, and needn't fit th
     S1@2027-03-11,Story time,Hall,2027-03-12 10:00,2027-03-12 11:00,,,,,
     N,Night study,Hall,9999-12-30 22:00,9999-12-31 01:00,,,daily,9999-12-31,
     """
-  with_events(rows, () => {
+  with_files(halls, series_header + rows, () => {
     run = run_command("rooms events --closed 2027-03-11,9999-12-31")
     expect run.exit_code == 0 and run.stdout.contains("Bookings: 3\nSkipped on closed days: 2\n")
   })

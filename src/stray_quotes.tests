@@ -1,6 +1,7 @@
 // The claims count the rows that the CSV library finds. These tests are about the rows that a
 // person typed, which mistyped quotes can run together.
 import random
+import ./command { event_header, event_headings }
 import ./old_calendar { read_events, read_rooms }
 import ./sheet { Mistakes }
 
@@ -187,8 +188,6 @@ test "an event's note may have any number of commas, and a room's only until it 
   }
 }
 
-const event_header = "id,title,room,start,end,setup,cleanup"
-
 fn stray_quote_lines(room_file: Str, event_file: Str = event_header) -> List<Size> {
   _ = read_events(event_file, read_rooms(room_file)) catch e {
     return e.list.filter(each => each.message.contains("stray quote")).map(each => each.line)
@@ -201,7 +200,7 @@ test "a heading may have a line break or a comma, but not both" {
   expect read_rooms("room,blocks,\"Seats\n(most)\",\"a, b\"\n").detail_columns
     == ["Seats\n(most)", "a, b"]
   expect stray_quote_lines("\nroom,blocks,\"Seats,\nat most\"\n{each("", "Hall,,9\n")}") == [2]
-  expect stray_quote_lines(typed_rooms, "{event_header},\"a\r\nb,\",\"c,\nd\"\n") == [1]
+  expect stray_quote_lines(typed_rooms, "{event_headings},\"a\r\nb,\",\"c,\nd\"\n") == [1]
   expect stray_quote_lines("room,\"blocks\nHall,\"\n") == [1]
 }
 
@@ -254,7 +253,7 @@ test "a row is refused for its quotes exactly when some cut gives two that could
   (a, z) = (first.map(piece => piece.text).join(""), last.map(piece => piece.text).join(""))
   lines = if is_event {
     cells = "1,Talk,Hall,2027-03-04 10:00,2027-03-04 11:00,,"
-    stray_quote_lines(typed_rooms, "a,{event_header},z\n\"{a}\",{cells},\"{z}\"\n")
+    stray_quote_lines(typed_rooms, "a,{event_headings},z\n\"{a}\",{cells},\"{z}\"\n")
   } else {
     stray_quote_lines("a,room,blocks,z\n\"{a}\",Hall,,\"{z}\"\n")
   }
