@@ -34,3 +34,14 @@ pub fn expect_run(rooms: Str, events: Str, expected: CommandResult, options: Str
 pub fn refusal(message: Str) -> CommandResult {
   CommandResult { exit_code: 2, stderr: "{message}\n" }
 }
+
+// How a report ends if no bookings overlap.
+pub const no_overlaps = "\nClashes newly exposed by setup and cleanup: 0\n"
+  + "\nClashes that were already in the advertised times: 0\n"
+  + "\nOverlaps across a one-way restriction, which the new system won't notice: 0\n"
+
+// The result of a run that prints these totals, and has nothing to review.
+pub fn clean_run(totals: Str) -> CommandResult {
+  lists = "\nOne-way restrictions, which the new system won't enforce: 0\n" + no_overlaps
+  CommandResult { exit_code: 0, stdout: totals + lists }
+}

@@ -3,7 +3,7 @@ import server/scenarios {
   CommandResult, check_all_or_nothing, check_concurrent, main_host, read_file, run_command,
   write_file,
 }
-import ./command { event_header, with_files }
+import ./command { clean_run, event_header, expect_run, no_overlaps, refusal, with_files }
 
 const example_rooms: Str = embed "../example/rooms.csv"
 const example_events: Str = embed "../example/events.csv"
@@ -13,32 +13,25 @@ const converted_rooms: Str = embed "../example/converted/rooms.csv"
 const converted_bookings: Str = embed "../example/converted/bookings.csv"
 const already_there = "it's already there; name a new folder, or an empty one that you own\n"
 
-fn with_example(scene: fn()) { with_files(example_rooms, example_events, scene) }
-
 test "the example's report" with scenarios {
-  with_example(() => {
+  with_files(example_rooms, example_events, () => {
     expect run_command("rooms events") == CommandResult { exit_code: 1, stdout: example_report }
   })
 }
 
 test "an empty calendar has nothing to review, unless a restriction is one-way" with scenarios {
-  with_example(() => {
-    write_file("events", event_header)
-    expect run_command("rooms events").exit_code == 1
-    write_file("rooms", "room,blocks\n")
-    expect run_command("rooms events").exit_code == 0
+  (rooms, exit_code) = each((example_rooms, u8(1)), ("room,blocks\n", u8(0)))
+  with_files(rooms, event_header, () => {
+    expect run_command("rooms events").exit_code == exit_code
   })
 }
 
 test "a title can't forge a line of the report, and an overnight event shows both dates"
     with scenarios {
-  with_example(() => {
-    write_file(
-      "events",
-      event_header
-        + "1,\"Sleep\nover\",Story time,2027-03-04 20:00,2027-03-05 08:00,,\n"
-        + "2,Dawn,Story time,2027-03-05 07:00,2027-03-05 09:00,,\n",
-    )
+  events = event_header
+    + "1,\"Sleep\nover\",Story time,2027-03-04 20:00,2027-03-05 08:00,,\n"
+    + "2,Dawn,Story time,2027-03-05 07:00,2027-03-05 09:00,,\n"
+  with_files(example_rooms, events, () => {
     expect run_command("rooms events").stdout.contains(
       "advertised times: 1\n  1 and 2 overlap 2027-03-05 07:00 to 08:00\n"
         + "    1 \"Sleep\u{fffd}over\" in Story time, 2027-03-04 20:00 to 2027-03-05 08:00, setup"
@@ -47,10 +40,9 @@ test "a title can't forge a line of the report, and an overnight event shows bot
 }
 
 test "bad input is refused, with its file and line" with scenarios {
-  with_example(() => {
+  with_files(example_rooms, event_header + ",,Hall,,,,\n2,,Attic,,,,\n", () => {
     expect run_command("rooms absent")
       == CommandResult { exit_code: 2, stderr: "room-conflicts: absent: no such file or folder\n" }
-    write_file("events", event_header + ",,Hall,,,,\n2,,Attic,,,,\n")
     expect run_command("rooms events") == CommandResult {
       exit_code: 2,
       stderr: "events:2: the event has no id\nevents:3: the room \"Attic\" isn't in the room table\n",
@@ -64,7 +56,7 @@ test "bad input is refused, with its file and line" with scenarios {
 }
 
 test "the example's files" with scenarios {
-  with_example(() => {
+  with_files(example_rooms, example_events, () => {
     expect run_command("rooms events --out new")
       == CommandResult { exit_code: 1, stdout: example_report }
     expect read_file("new/resources.csv") == converted_resources
@@ -75,7 +67,7 @@ test "the example's files" with scenarios {
 }
 
 test "no file is replaced" with scenarios {
-  with_example(() => {
+  with_files(example_rooms, example_events, () => {
     write_file("kept/rooms.csv", "edited by hand")
     target = each("kept", "kept/rooms.csv", "rooms")
     expect run_command("rooms events --out {target}") == CommandResult {
@@ -89,47 +81,40 @@ test "no file is replaced" with scenarios {
 }
 
 test "one bad event stops all of the output" with scenarios {
-  with_example(() => {
-    write_file("events", concat([example_events, "E8,,Attic,,,,,\n"]))
+  with_files(example_rooms, example_events + "E8,,Attic,,,,,\n", () => {
     expect run_command("rooms events --out new").exit_code == 2
     expect read_file("new/rooms.csv") is none and read_file("new/bookings.csv") is none
   })
 }
 
 test "a detail can't take the name of a column that the output has" with scenarios {
-  with_example(() => {
-    (header, _) = converted_bookings.cut('\n')
-    for column in header.split(',') {
-      write_file("events", "{column},{event_header}")
-      expect run_command("rooms events").exit_code == if column == "contact" { 1 } else { 2 }
-    }
+  (headings, _) = converted_bookings.cut('\n')
+  for heading in headings.split(',') {
+    with_files(example_rooms, "{heading},{event_header}", () => {
+      expect run_command("rooms events").exit_code == if heading == "contact" { 1 } else { 2 }
+    })
+  }
 
-    write_file("rooms", "room,blocks,resources\n")
-    write_file("events", event_header)
+  with_files("room,blocks,resources\n", event_header, () => {
     expect run_command("rooms events").exit_code == 2
   })
 }
 
 test "whatever fails, the folder is whole or missing" with scenarios {
-  with_example(() => {
-    // These checks take any exit code but 0 for a failure, so there's nothing here to review.
-    write_file("rooms", "room,blocks\nHall,\n")
-    write_file("events", event_header + "1,Talk,Hall,2027-03-04 10:00,2027-03-04 11:00,5,5\n")
-    check_all_or_nothing("rooms events --out new")
-  })
+  // These checks take any exit code but 0 for a failure, so there's nothing here to review.
+  events = event_header + "1,Talk,Hall,2027-03-04 10:00,2027-03-04 11:00,5,5\n"
+  with_files("room,blocks\nHall,\n", events, () => check_all_or_nothing("rooms events --out new"))
 }
 
 test "two runs at once never mix their files" with scenarios {
-  with_example(() => {
+  with_files(example_rooms, example_events, () => {
     write_file("other", event_header)
     check_concurrent("rooms events --out new", "rooms other --out new", busy: ["busy"])
   })
 }
 
 test "one-way restrictions are listed once each, as the table orders them" with scenarios {
-  with_example(() => {
-    write_file("rooms", "room,blocks\nC,B;A;b\nA,B\nB,\n")
-    write_file("events", event_header)
+  with_files("room,blocks\nC,B;A;b\nA,B\nB,\n", event_header, () => {
     expect run_command("rooms events").stdout.contains(
       "enforce: 3\n"
         + "  C blocks B, but not the other way around\n"
@@ -139,104 +124,71 @@ test "one-way restrictions are listed once each, as the table orders them" with 
   })
 }
 
-const stray_quote =
-  "a quoted cell runs over what looks like another row; check for a stray quote or a ditto mark"
-    + "; if the cell is meant, take out its line breaks\n"
+// `place` is a file and a line, as in `rooms:3`.
+fn stray_quote_at(place: Str) -> CommandResult {
+  refusal(
+    "{place}: a quoted cell runs over what looks like another row;"
+      + " check for a stray quote or a ditto mark; if the cell is meant, take out its line breaks"
+  )
+}
 
 test "an event between two stray quotes isn't silently dropped or moved" with scenarios {
-  with_example(() => {
-    write_file("rooms", "room,blocks\nHall,East\nEast,Hall\n")
-    (title_1, contact_1, title_2, contact_2) = each(
-      ("Club", "\"", "Chess", "\""),
-      ("\"", "Ann", "\"", "Bo"),
-      ("\"Talk, Q&A", "Ann", "Vinyl 12\"", "Bo"),
-    )
-    write_file(
-      "events",
-      "id,title,room,start,end,setup,cleanup,contact\n"
-        + "1,{title_1},Hall,2027-03-04 10:00,2027-03-04 11:00,,,{contact_1}\n"
-        + "2,{title_2},East,2027-03-04 11:00,2027-03-04 12:00,15,,{contact_2}\n",
-    )
-    expect run_command("rooms events --out new")
-      == CommandResult { exit_code: 2, stderr: "events:2: {stray_quote}" }
-    expect read_file("new/bookings.csv") is none
-  })
+  (title_1, contact_1, title_2, contact_2) = each(
+    ("Club", "\"", "Chess", "\""),
+    ("\"", "Ann", "\"", "Bo"),
+    ("\"Talk, Q&A", "Ann", "Vinyl 12\"", "Bo"),
+  )
+  events = "id,title,room,start,end,setup,cleanup,contact\n"
+    + "1,{title_1},Hall,2027-03-04 10:00,2027-03-04 11:00,,,{contact_1}\n"
+    + "2,{title_2},East,2027-03-04 11:00,2027-03-04 12:00,15,,{contact_2}\n"
+  expect_run("room,blocks\nHall,East\nEast,Hall\n", events, stray_quote_at("events:2"))
 }
 
 test "a room between two ditto marks isn't silently lost, with its restriction" with scenarios {
-  with_example(() => {
-    write_file("rooms", "room,blocks,floor\nHall,,1\nStudy,,\"\nMakerspace,Study,\"\n")
-    write_file("events", event_header)
-    expect run_command("rooms events")
-      == CommandResult { exit_code: 2, stderr: "rooms:3: {stray_quote}" }
-  })
-}
-
-const no_overlaps = "\nClashes newly exposed by setup and cleanup: 0\n"
-  + "\nClashes that were already in the advertised times: 0\n"
-  + "\nOverlaps across a one-way restriction, which the new system won't notice: 0\n"
-
-fn clean_run(totals: Str) -> CommandResult {
-  lists = "\nOne-way restrictions, which the new system won't enforce: 0\n" + no_overlaps
-  CommandResult { exit_code: 0, stdout: totals + lists }
-}
-
-fn expect_stray_quote_at(place: Str, room_file: Str, event_file: Str) {
-  expect convert_files(room_file, event_file)
-    == CommandResult { exit_code: 2, stderr: "{place}: {stray_quote}" }
-  expect read_file("new/rooms.csv") is none and read_file("new/bookings.csv") is none
+  rooms = "room,blocks,floor\nHall,,1\nStudy,,\"\nMakerspace,Study,\"\n"
+  expect_run(rooms, event_header, stray_quote_at("rooms:3"))
 }
 
 test "a two-line title with no closing quote doesn't take the next event's time" with scenarios {
-  with_example(() => {
-    events = event_header
-      + "B,\"Author talk\nwith signing,Hall,2027-03-04 10:00,2027-03-04 11:00,,\n"
-      + "C,Vinyl night 12\",Hall,2027-03-04 10:30,2027-03-04 11:30,,\n"
-    expect_stray_quote_at("events:2", "room,blocks\nHall,\n", events)
-  })
+  events = event_header
+    + "B,\"Author talk\nwith signing,Hall,2027-03-04 10:00,2027-03-04 11:00,,\n"
+    + "C,Vinyl night 12\",Hall,2027-03-04 10:30,2027-03-04 11:30,,\n"
+  expect_run("room,blocks\nHall,\n", events, stray_quote_at("events:2"))
 }
 
 test "several ditto marks in a row don't drop an event or a room" with scenarios {
-  with_example(() => {
-    dittos = `",","`
-    events = "id,title,room,start,end,setup,cleanup,contact,phone,team\n"
-      + "A,Tax help,Hall,2027-03-03 10:00,2027-03-03 11:00,,,Ann,x12,Adults\n"
-      + "B,Talk,Hall,2027-03-04 10:00,2027-03-04 11:00,,,{dittos}\n"
-      + "C,Chess,Hall,2027-03-04 10:00,2027-03-04 11:00,,,{dittos}\n"
-    expect_stray_quote_at("events:3", "room,blocks\nHall,\n", events)
-    rooms = "room,blocks,floor,seats,phone\nHall,,1,80,x12\n"
-      + "Study,,{dittos}\nStory corner,Hall,{dittos}\n"
-    expect_stray_quote_at("rooms:3", rooms, event_header)
-  })
+  dittos = `",","`
+  events = "id,title,room,start,end,setup,cleanup,contact,phone,team\n"
+    + "A,Tax help,Hall,2027-03-03 10:00,2027-03-03 11:00,,,Ann,x12,Adults\n"
+    + "B,Talk,Hall,2027-03-04 10:00,2027-03-04 11:00,,,{dittos}\n"
+    + "C,Chess,Hall,2027-03-04 10:00,2027-03-04 11:00,,,{dittos}\n"
+  expect_run("room,blocks\nHall,\n", events, stray_quote_at("events:3"))
+  rooms = "room,blocks,floor,seats,phone\nHall,,1,80,x12\n"
+    + "Study,,{dittos}\nStory corner,Hall,{dittos}\n"
+  expect_run(rooms, event_header, stray_quote_at("rooms:3"))
 }
 
 test "a blank cell in quotes doesn't hide a room between two ditto marks" with scenarios {
-  with_example(() => {
-    rooms = "room,floor,blocks\nHall,1,Study\nStudy,\",\"\"\nStory corner,\",Hall\n"
-    expect_stray_quote_at("rooms:3", rooms, event_header)
-  })
+  rooms = "room,floor,blocks\nHall,1,Study\nStudy,\",\"\"\nStory corner,\",Hall\n"
+  expect_run(rooms, event_header, stray_quote_at("rooms:3"))
 }
 
 test "a note that could be two rows is refused, until its line break is taken out" with scenarios {
-  with_example(() => {
-    rooms = "room,blocks,notes\r\nHall,,\"Piano\r\nchairs, tables, stage\"\r\n"
-    expect_stray_quote_at("rooms:2", rooms, event_header)
-    expect convert_files(rooms.replace("Piano\r\n", "Piano "), event_header).exit_code == 0
-  })
+  rooms = "room,blocks,notes\r\nHall,,\"Piano\r\nchairs, tables, stage\"\r\n"
+  expect_run(rooms, event_header, stray_quote_at("rooms:2"))
+  totals = "Rooms: 1\nResources: 1\nBookings: 0\nRoom columns with no effect: \"notes\"\n"
+  expect_run(rooms.replace("Piano\r\n", "Piano "), event_header, clean_run(totals))
 }
 
 test "a note is accepted if one side of its line break lacks a comma or a date" with scenarios {
-  with_example(() => {
-    rooms = "room,notes,blocks\nHall,\"Has chairs, tables,\nand a piano\",\n"
-    events = "id,title,room,start,end,setup,cleanup,description\n"
-      + "A,Crafts,Hall,2027-03-04 10:00,2027-03-04 11:00,,,\"All welcome.\n"
-      + "Bring pens, paper, glue, tape, card, ink, wool, felt, pins and string.\"\n"
-    expect convert_files(rooms, events) == clean_run(
-      "Rooms: 1\nResources: 1\nBookings: 1\n"
-        + "Room columns with no effect: \"notes\"\n"
-        + "Event columns with no effect: \"description\"\n"
-    )
-  })
+  rooms = "room,notes,blocks\nHall,\"Has chairs, tables,\nand a piano\",\n"
+  events = "id,title,room,start,end,setup,cleanup,description\n"
+    + "A,Crafts,Hall,2027-03-04 10:00,2027-03-04 11:00,,,\"All welcome.\n"
+    + "Bring pens, paper, glue, tape, card, ink, wool, felt, pins and string.\"\n"
+  totals = "Rooms: 1\nResources: 1\nBookings: 1\n"
+    + "Room columns with no effect: \"notes\"\n"
+    + "Event columns with no effect: \"description\"\n"
+  expect_run(rooms, events, clean_run(totals))
 }
 
 const hall_with_minutes = "room,blocks,setup,cleanup\nHall,East,30,30\nEast,Hall,,\n"
@@ -245,33 +197,26 @@ const talk_then_chess = event_header
   + "1,Talk,Hall,2027-03-04 10:00,2027-03-04 11:00,,\n"
   + "2,Chess,East,2027-03-04 11:00,2027-03-04 12:00,,\n"
 
-fn convert_files(room_file: Str, event_file: Str) -> CommandResult {
-  write_file("rooms", room_file)
-  write_file("events", event_file)
-  run_command("rooms events --out new")
-}
-
 test "an event's blank minutes are its room's" with scenarios {
-  with_example(() => {
-    printed = """
-      Rooms: 2
-      Resources: 1
-      Bookings: 2
+  printed = """
+    Rooms: 2
+    Resources: 1
+    Bookings: 2
 
-      One-way restrictions, which the new system won't enforce: 0
+    One-way restrictions, which the new system won't enforce: 0
 
-      Clashes newly exposed by setup and cleanup: 1
-        1 and 2 overlap 2027-03-04 11:00 to 11:30
-          1 "Talk" in Hall, 2027-03-04 10:00 to 11:00, setup 30 min, cleanup 30 min
-          2 "Chess" in East, 2027-03-04 11:00 to 12:00, setup 0 min, cleanup 0 min
+    Clashes newly exposed by setup and cleanup: 1
+      1 and 2 overlap 2027-03-04 11:00 to 11:30
+        1 "Talk" in Hall, 2027-03-04 10:00 to 11:00, setup 30 min, cleanup 30 min
+        2 "Chess" in East, 2027-03-04 11:00 to 12:00, setup 0 min, cleanup 0 min
 
-      Clashes that were already in the advertised times: 0
+    Clashes that were already in the advertised times: 0
 
-      Overlaps across a one-way restriction, which the new system won't notice: 0
+    Overlaps across a one-way restriction, which the new system won't notice: 0
 
-      """
-    expect convert_files(hall_with_minutes, talk_then_chess)
-      == CommandResult { exit_code: 1, stdout: printed }
+    """
+  with_files(hall_with_minutes, talk_then_chess, () => {
+    expect run_command("rooms events --out new") == CommandResult { exit_code: 1, stdout: printed }
     expect read_file("new/rooms.csv") == "room,resources,setup,cleanup\nHall,R1,30,30\nEast,R1,,\n"
     expect read_file("new/bookings.csv") is some(saved)
       and saved.contains("10:00,2027-03-04 11:00,2027-03-04 09:30,2027-03-04 11:30,R1\n")
@@ -279,154 +224,129 @@ test "an event's blank minutes are its room's" with scenarios {
 }
 
 test "an event's own minutes stand, even if they're 0 or less than its room's" with scenarios {
-  with_example(() => {
-    events = event_header
-      + "1,Talk,Hall,2027-03-04 10:00,2027-03-04 11:00,,0\n"
-      + "2,Chess,East,2027-03-04 11:00,2027-03-04 12:00,,\n"
-      + "3,Film,Hall,2027-03-04 12:10,2027-03-04 13:00,10,\n"
-      + "4,Knitting,East,2027-03-04 13:20,2027-03-04 14:00,,5\n"
-    printed = """
-      Rooms: 2
-      Resources: 1
-      Bookings: 4
+  events = event_header
+    + "1,Talk,Hall,2027-03-04 10:00,2027-03-04 11:00,,0\n"
+    + "2,Chess,East,2027-03-04 11:00,2027-03-04 12:00,,\n"
+    + "3,Film,Hall,2027-03-04 12:10,2027-03-04 13:00,10,\n"
+    + "4,Knitting,East,2027-03-04 13:20,2027-03-04 14:00,,5\n"
+  printed = """
+    Rooms: 2
+    Resources: 1
+    Bookings: 4
 
-      One-way restrictions, which the new system won't enforce: 0
+    One-way restrictions, which the new system won't enforce: 0
 
-      Clashes newly exposed by setup and cleanup: 1
-        3 and 4 overlap 2027-03-04 13:20 to 13:30
-          3 "Film" in Hall, 2027-03-04 12:10 to 13:00, setup 10 min, cleanup 30 min
-          4 "Knitting" in East, 2027-03-04 13:20 to 14:00, setup 0 min, cleanup 5 min
+    Clashes newly exposed by setup and cleanup: 1
+      3 and 4 overlap 2027-03-04 13:20 to 13:30
+        3 "Film" in Hall, 2027-03-04 12:10 to 13:00, setup 10 min, cleanup 30 min
+        4 "Knitting" in East, 2027-03-04 13:20 to 14:00, setup 0 min, cleanup 5 min
 
-      Clashes that were already in the advertised times: 0
+    Clashes that were already in the advertised times: 0
 
-      Overlaps across a one-way restriction, which the new system won't notice: 0
+    Overlaps across a one-way restriction, which the new system won't notice: 0
 
-      """
-    expect convert_files(hall_with_minutes, events)
-      == CommandResult { exit_code: 1, stdout: printed }
-  })
+    """
+  expect_run(hall_with_minutes, events, CommandResult { exit_code: 1, stdout: printed })
 }
 
 test "a room table may give only cleanup, in any place and case" with scenarios {
-  with_example(() => {
-    events = event_header
-      + "1,Woodwork,workshop,2027-03-06 13:00,2027-03-06 15:00,, \n"
-      + "2,Tutoring,Study,2027-03-06 15:00,2027-03-06 16:00,,\n"
-      + "3,Sewing,Workshop,2027-03-06 16:00,2027-03-06 17:00,,\n"
-    printed = """
-      Rooms: 2
-      Resources: 2
-      Bookings: 3
+  events = event_header
+    + "1,Woodwork,workshop,2027-03-06 13:00,2027-03-06 15:00,, \n"
+    + "2,Tutoring,Study,2027-03-06 15:00,2027-03-06 16:00,,\n"
+    + "3,Sewing,Workshop,2027-03-06 16:00,2027-03-06 17:00,,\n"
+  printed = """
+    Rooms: 2
+    Resources: 2
+    Bookings: 3
 
-      One-way restrictions, which the new system won't enforce: 1
-        Workshop blocks Study, but not the other way around
+    One-way restrictions, which the new system won't enforce: 1
+      Workshop blocks Study, but not the other way around
 
-      Clashes newly exposed by setup and cleanup: 0
+    Clashes newly exposed by setup and cleanup: 0
 
-      Clashes that were already in the advertised times: 0
+    Clashes that were already in the advertised times: 0
 
-      Overlaps across a one-way restriction, which the new system won't notice: 1
-        1 and 2 overlap 2027-03-06 15:00 to 15:45
-          1 "Woodwork" in Workshop, 2027-03-06 13:00 to 15:00, setup 0 min, cleanup 45 min
-          2 "Tutoring" in Study, 2027-03-06 15:00 to 16:00, setup 0 min, cleanup 0 min
+    Overlaps across a one-way restriction, which the new system won't notice: 1
+      1 and 2 overlap 2027-03-06 15:00 to 15:45
+        1 "Woodwork" in Workshop, 2027-03-06 13:00 to 15:00, setup 0 min, cleanup 45 min
+        2 "Tutoring" in Study, 2027-03-06 15:00 to 16:00, setup 0 min, cleanup 0 min
 
-      """
-    expect convert_files(" Cleanup ,room,blocks\n 045 ,Workshop,Study\n,Study,\n", events)
-      == CommandResult { exit_code: 1, stdout: printed }
+    """
+  expect_run(" Cleanup ,room,blocks\n 045 ,Workshop,Study\n,Study,\n", events, CommandResult {
+    exit_code: 1,
+    stdout: printed,
   })
 }
 
 test "a room's bad minutes are refused, even if no event uses the room" with scenarios {
-  with_example(() => {
-    expect convert_files(hall_with_minutes + "Attic,,half an hour,\n", talk_then_chess)
-      == CommandResult {
-        exit_code: 2,
-        stderr: "rooms:4: setup \"half an hour\" isn't a number of minutes such as 15\n",
-      }
-  })
+  message = `rooms:4: setup "half an hour" isn't a number of minutes such as 15`
+  expect_run(hall_with_minutes + "Attic,,half an hour,\n", talk_then_chess, refusal(message))
 }
 
 test "rooms that are listed under `blocks 2` aren't silently left to clash" with scenarios {
-  with_example(() => {
-    rooms = "room,blocks,blocks 2\nHall,East,West\nEast,Hall,\nWest,Stage,Hall\nStage,West,\n"
-    events = event_header
-      + "1,Talk,Hall,2027-03-04 10:00,2027-03-04 11:00,,\n"
-      + "2,Chess,West,2027-03-04 10:00,2027-03-04 12:00,,\n"
-    expect convert_files(rooms, events) == CommandResult {
-      exit_code: 2,
-      stderr: "rooms:1: the column \"blocks 2\" resembles \"blocks\", but wouldn't be read as it;"
-        + " merge or rename it\n",
-    }
-  })
+  rooms = "room,blocks,blocks 2\nHall,East,West\nEast,Hall,\nWest,Stage,Hall\nStage,West,\n"
+  events = event_header
+    + "1,Talk,Hall,2027-03-04 10:00,2027-03-04 11:00,,\n"
+    + "2,Chess,West,2027-03-04 10:00,2027-03-04 12:00,,\n"
+  message = `rooms:1: the column "blocks 2" resembles "blocks", but wouldn't be read as it;`
+    + " merge or rename it"
+  expect_run(rooms, events, refusal(message))
 }
 
 test "minutes under `Clean-up` aren't silently passed over" with scenarios {
-  with_example(() => {
-    expect convert_files(hall_with_minutes.replace("cleanup", "Clean-up"), talk_then_chess)
-      == CommandResult {
-        exit_code: 2,
-        stderr: "rooms:1: the column \"Clean-up\" resembles \"cleanup\", but wouldn't be read as it;"
-          + " merge or rename it\n",
-      }
-  })
+  message = `rooms:1: the column "Clean-up" resembles "cleanup", but wouldn't be read as it;`
+    + " merge or rename it"
+  expect_run(hall_with_minutes.replace("cleanup", "Clean-up"), talk_then_chess, refusal(message))
 }
 
 test "a heading with other words in it is only copied" with scenarios {
-  with_example(() => {
-    rooms = "room,blocks,setup notes,blocks of seats\nHall,East,30 chairs,4\nEast,Hall,,2\n"
-    printed = """
-      Rooms: 2
-      Resources: 1
-      Bookings: 2
-      Room columns with no effect: "setup notes", "blocks of seats"
+  rooms = "room,blocks,setup notes,blocks of seats\nHall,East,30 chairs,4\nEast,Hall,,2\n"
+  printed = """
+    Rooms: 2
+    Resources: 1
+    Bookings: 2
+    Room columns with no effect: "setup notes", "blocks of seats"
 
-      One-way restrictions, which the new system won't enforce: 0
+    One-way restrictions, which the new system won't enforce: 0
 
-      Clashes newly exposed by setup and cleanup: 0
+    Clashes newly exposed by setup and cleanup: 0
 
-      Clashes that were already in the advertised times: 0
+    Clashes that were already in the advertised times: 0
 
-      Overlaps across a one-way restriction, which the new system won't notice: 0
+    Overlaps across a one-way restriction, which the new system won't notice: 0
 
-      """
-    expect convert_files(rooms, talk_then_chess) == CommandResult { exit_code: 0, stdout: printed }
+    """
+  with_files(rooms, talk_then_chess, () => {
+    expect run_command("rooms events --out new") == CommandResult { exit_code: 0, stdout: printed }
     expect read_file("new/rooms.csv")
       == "room,resources,setup notes,blocks of seats\nHall,R1,30 chairs,4\nEast,R1,,2\n"
   })
 }
 
 test "headings that are nearly right are named in the report, even if unfilled" with scenarios {
-  with_example(() => {
-    write_file("rooms", "room,setup (min),blocks,Cleanup,floor\nHall,30,,15,\n")
-    write_file(
-      "events",
-      "id,title,room,start,end,setup,cleanup,repeat,until,exceptions\n"
-        + "S,Story time,Hall,2027-03-04 10:00,2027-03-04 11:00,,,weekly,2027-03-25,2027-03-11\n",
-    )
-    expect run_command("rooms events --out new --closed 2027-03-18") == clean_run(
-      "Rooms: 1\nResources: 1\nBookings: 3\nSkipped on closed days: 1\n"
-        + "Room columns with no effect: \"setup (min)\", \"floor\"\n"
-        + "Event columns with no effect: \"exceptions\"\n"
-    )
-  })
+  rooms = "room,setup (min),blocks,Cleanup,floor\nHall,30,,15,\n"
+  events = "id,title,room,start,end,setup,cleanup,repeat,until,exceptions\n"
+    + "S,Story time,Hall,2027-03-04 10:00,2027-03-04 11:00,,,weekly,2027-03-25,2027-03-11\n"
+  totals = "Rooms: 1\nResources: 1\nBookings: 3\nSkipped on closed days: 1\n"
+    + "Room columns with no effect: \"setup (min)\", \"floor\"\n"
+    + "Event columns with no effect: \"exceptions\"\n"
+  expect_run(rooms, events, clean_run(totals), "--closed 2027-03-18")
 }
 
 test "a column is named as it was written, but can't forge a line of the report" with scenarios {
-  with_example(() => {
-    rooms = "room,blocks,setup,\nStory,Quiet,10,\nQuiet,,,\n"
-    events = " Repeats ,id,title,room,start,end,setup,cleanup,\"Seats\n(most)\"\n"
-      + "weekly,S,Story time,Story,2027-03-04 10:00,2027-03-04 11:00,,,20\n"
-    printed = "Rooms: 2\nResources: 2\nBookings: 1\n"
-      + "Event columns with no effect: \" Repeats \", \"Seats\u{fffd}(most)\"\n"
-      + "\nOne-way restrictions, which the new system won't enforce: 1\n"
-      + "  Story blocks Quiet, but not the other way around\n"
-      + no_overlaps
-    expect convert_files(rooms, events) == CommandResult { exit_code: 1, stdout: printed }
-  })
+  rooms = "room,blocks,setup,\nStory,Quiet,10,\nQuiet,,,\n"
+  events = " Repeats ,id,title,room,start,end,setup,cleanup,\"Seats\n(most)\"\n"
+    + "weekly,S,Story time,Story,2027-03-04 10:00,2027-03-04 11:00,,,20\n"
+  printed = "Rooms: 2\nResources: 2\nBookings: 1\n"
+    + "Event columns with no effect: \" Repeats \", \"Seats\u{fffd}(most)\"\n"
+    + "\nOne-way restrictions, which the new system won't enforce: 1\n"
+    + "  Story blocks Quiet, but not the other way around\n"
+    + no_overlaps
+  expect_run(rooms, events, CommandResult { exit_code: 1, stdout: printed })
 }
 
 test "`--out .` is refused, and says what to do" with scenarios {
-  with_example(() => {
+  with_files(example_rooms, example_events, () => {
     expect run_command("rooms events --out .") == CommandResult {
       exit_code: 3,
       stderr: "room-conflicts: can't write .: give a new or empty folder by its own name\n",
@@ -437,7 +357,7 @@ test "`--out .` is refused, and says what to do" with scenarios {
 const other_user = 4321
 
 test "an empty folder that another user owns isn't just told to be empty" with scenarios {
-  with_example(() => {
+  with_files(example_rooms, example_events, () => {
     main_host().run_function(() => {
       io.make_folders("theirs")
       file_details.chown("theirs", other_user, none)
@@ -454,7 +374,7 @@ type Target = missing | empty_folder | used_folder | file
 
 test "whoever does as the advice on --out says has the files saved, and nobody else"
     with scenarios {
-  with_example(() => {
+  with_files(example_rooms, example_events, () => {
     (target, is_theirs) = (each(Target.all), each(false, true))
     main_host().run_function(() => {
       if target is :empty_folder | :used_folder { io.make_folders("new") }
