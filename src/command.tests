@@ -9,6 +9,14 @@ pub const event_headings = "id,title,room,start,end,setup,cleanup"
 pub const event_header = event_headings + "\n"
 pub const series_header = event_headings + ",repeat,until,except\n"
 
+// The files in example/, and what they convert to.
+pub const example_rooms: Str = embed "../example/rooms.csv"
+pub const example_events: Str = embed "../example/events.csv"
+pub const example_report: Str = embed "../example/converted/report.txt"
+pub const converted_resources: Str = embed "../example/converted/resources.csv"
+pub const converted_rooms: Str = embed "../example/converted/rooms.csv"
+pub const converted_bookings: Str = embed "../example/converted/bookings.csv"
+
 // Plays the scene on a new machine, which has these two files, called `rooms` and `events`.
 pub fn with_files(rooms: Str, events: Str, scene: fn()) {
   files = [("rooms", rooms.bytes), ("events", events.bytes)]
