@@ -17,6 +17,13 @@ pub const converted_resources: Str = embed "../example/converted/resources.csv"
 pub const converted_rooms: Str = embed "../example/converted/rooms.csv"
 pub const converted_bookings: Str = embed "../example/converted/bookings.csv"
 
+// A small calendar, whose events clash only because of the hall's minutes.
+pub const hall_with_minutes = "room,blocks,setup,cleanup\nHall,East,30,30\nEast,Hall,,\n"
+
+pub const talk_then_chess = event_header
+  + "1,Talk,Hall,2027-03-04 10:00,2027-03-04 11:00,,\n"
+  + "2,Chess,East,2027-03-04 11:00,2027-03-04 12:00,,\n"
+
 // Plays the scene on a new machine, which has these two files, called `rooms` and `events`.
 pub fn with_files(rooms: Str, events: Str, scene: fn()) {
   files = [("rooms", rooms.bytes), ("events", events.bytes)]

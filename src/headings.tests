@@ -1,8 +1,73 @@
 // The claims say where each cell goes once its heading is matched. These tests are about headings
 // that a person meant for a column that matters, and that don't quite match it.
-import server/scenarios { run_command, write_file }
-import ./command { event_headings, with_files }
+import server/scenarios { CommandResult, read_file, run_command, write_file }
+import ./command {
+  clean_run, event_header, event_headings, expect_run, hall_with_minutes, no_overlaps, refusal,
+  talk_then_chess, with_files,
+}
 import ./old_calendar { read_events, read_rooms }
+
+test "rooms that are listed under `blocks 2` aren't silently left to clash" with scenarios {
+  rooms = "room,blocks,blocks 2\nHall,East,West\nEast,Hall,\nWest,Stage,Hall\nStage,West,\n"
+  events = event_header
+    + "1,Talk,Hall,2027-03-04 10:00,2027-03-04 11:00,,\n"
+    + "2,Chess,West,2027-03-04 10:00,2027-03-04 12:00,,\n"
+  message = `rooms:1: the column "blocks 2" resembles "blocks", but wouldn't be read as it;`
+    + " merge or rename it"
+  expect_run(rooms, events, refusal(message))
+}
+
+test "minutes under `Clean-up` aren't silently passed over" with scenarios {
+  message = `rooms:1: the column "Clean-up" resembles "cleanup", but wouldn't be read as it;`
+    + " merge or rename it"
+  expect_run(hall_with_minutes.replace("cleanup", "Clean-up"), talk_then_chess, refusal(message))
+}
+
+test "a heading with other words in it is only copied" with scenarios {
+  rooms = "room,blocks,setup notes,blocks of seats\nHall,East,30 chairs,4\nEast,Hall,,2\n"
+  printed = """
+    Rooms: 2
+    Resources: 1
+    Bookings: 2
+    Room columns with no effect: "setup notes", "blocks of seats"
+
+    One-way restrictions, which the new system won't enforce: 0
+
+    Clashes newly exposed by setup and cleanup: 0
+
+    Clashes that were already in the advertised times: 0
+
+    Overlaps across a one-way restriction, which the new system won't notice: 0
+
+    """
+  with_files(rooms, talk_then_chess, () => {
+    expect run_command("rooms events --out new") == CommandResult { exit_code: 0, stdout: printed }
+    expect read_file("new/rooms.csv")
+      == "room,resources,setup notes,blocks of seats\nHall,R1,30 chairs,4\nEast,R1,,2\n"
+  })
+}
+
+test "headings that are nearly right are named in the report, even if unfilled" with scenarios {
+  rooms = "room,setup (min),blocks,Cleanup,floor\nHall,30,,15,\n"
+  events = "id,title,room,start,end,setup,cleanup,repeat,until,exceptions\n"
+    + "S,Story time,Hall,2027-03-04 10:00,2027-03-04 11:00,,,weekly,2027-03-25,2027-03-11\n"
+  totals = "Rooms: 1\nResources: 1\nBookings: 3\nSkipped on closed days: 1\n"
+    + "Room columns with no effect: \"setup (min)\", \"floor\"\n"
+    + "Event columns with no effect: \"exceptions\"\n"
+  expect_run(rooms, events, clean_run(totals), "--closed 2027-03-18")
+}
+
+test "a column is named as it was written, but can't forge a line of the report" with scenarios {
+  rooms = "room,blocks,setup,\nStory,Quiet,10,\nQuiet,,,\n"
+  events = " Repeats ,id,title,room,start,end,setup,cleanup,\"Seats\n(most)\"\n"
+    + "weekly,S,Story time,Story,2027-03-04 10:00,2027-03-04 11:00,,,20\n"
+  printed = "Rooms: 2\nResources: 2\nBookings: 1\n"
+    + "Event columns with no effect: \" Repeats \", \"Seats\u{fffd}(most)\"\n"
+    + "\nOne-way restrictions, which the new system won't enforce: 1\n"
+    + "  Story blocks Quiet, but not the other way around\n"
+    + no_overlaps
+  expect_run(rooms, events, CommandResult { exit_code: 1, stdout: printed })
+}
 
 type Column = blocks | setup | cleanup
 

@@ -1,6 +1,6 @@
 import ./command { event_header, series_header }
 
-const halls = "room,blocks\nHall,East; west ;;EAST\nEast,hall\nWest,\n"
+const three_rooms = "room,blocks\nHall,East; west ;;EAST\nEast,hall\nWest,\n"
 
 fn mistakes_in(room_file: Str, event_rows: Str = "", headings: Str = event_header) -> List<Text> {
   _ = read_events(headings + event_rows, read_rooms(room_file)) catch e {
@@ -11,7 +11,7 @@ fn mistakes_in(room_file: Str, event_rows: Str = "", headings: Str = event_heade
 }
 
 test "a room is found however its name is capitalized or spaced" {
-  expect read_rooms(halls).rooms == [
+  expect read_rooms(three_rooms).rooms == [
     Room { name: "Hall", blocks: Set.of([1, 2]) },
     Room { name: "East", blocks: Set.of([0]) },
     Room { name: "West", blocks: Set() },
@@ -29,7 +29,8 @@ test "each mistake in the room table is named, in order" {
 
 test "an event's cells go to the right fields, and a blank time for cleanup is none" {
   row = "7,Talk,WEST,1970-01-01 01:00,1970-01-01 02:00,15,\n"
-  expect read_events(event_header + row, read_rooms(halls)).bookings.map(booking => booking.event)
+  expect read_events(event_header + row, read_rooms(three_rooms)).bookings
+      .map(booking => booking.event)
     == [
       Event {
         id: "7",
@@ -55,7 +56,7 @@ test "each event with a mistake is named, in order" {
     7,,Hall,2027-03-04 10:00,2027-03-04 11:00,9223372036854775807,
     8,,Hall,2027-03-04 10:00,2027-03-04 11:00,,9223372036854775808
     """
-  expect mistakes_in(halls, rows) == [
+  expect mistakes_in(three_rooms, rows) == [
     `2: the room "Attic" isn't in the room table`,
     `3: the id "1" is already on line 2`,
     "4: the event has no id",
@@ -120,7 +121,7 @@ test "each series with a mistake is named, and so is an event that's only partly
     6,,Hall,9999-12-30 23:00,9999-12-30 23:59,,1,daily,9999-12-31,
     7,,Hall,9999-12-30 23:00,9999-12-31 00:00,,,daily,9999-12-31,
     """
-  expect mistakes_in(halls, rows, series_header) == [
+  expect mistakes_in(three_rooms, rows, series_header) == [
     `2: until "" isn't a date such as 2027-06-24`,
     "3: until and except are only for a series, and repeat is blank",
     "4: until and except are only for a series, and repeat is blank",
@@ -135,7 +136,7 @@ test "an excepted date needn't fit the calendar" {
     1,,Hall,0000-01-01 00:00,0000-01-01 01:00,1,,daily,0000-01-02,0000-01-01
     2,,Hall,9999-12-30 23:00,9999-12-31 00:00,,,daily,9999-12-31,9999-12-31
     """
-  expect mistakes_in(halls, rows, series_header) == []
+  expect mistakes_in(three_rooms, rows, series_header) == []
 }
 
 fn single_row(id: Str) -> Text { "{id},,East,2027-05-01 10:00,2027-05-01 11:00,,,,,\n" }
@@ -146,20 +147,23 @@ fn series_row(id: Str) -> Text {
 
 test "two bookings can't have one id, and the later row is named" {
   (single, weekly) = (single_row("S@2027-03-18"), series_row("S"))
-  expect mistakes_in(halls, each(single + weekly, weekly + single) + single_row(""), series_header)
-    == [`3: a booking on line 2 already has the id "S@2027-03-18"`, "4: the event has no id"]
+  expect mistakes_in(
+    three_rooms,
+    each(single + weekly, weekly + single) + single_row(""),
+    series_header,
+  ) == [`3: a booking on line 2 already has the id "S@2027-03-18"`, "4: the event has no id"]
 }
 
 test "rows' own ids have to differ too, and that's only said once" {
   rows = series_row("S") + each(single_row("S"), series_row("S"))
-  expect mistakes_in(halls, rows, series_header) == [`3: the id "S" is already on line 2`]
-  expect mistakes_in(halls, single_row("a@b").repeat(2), series_header)
+  expect mistakes_in(three_rooms, rows, series_header) == [`3: the id "S" is already on line 2`]
+  expect mistakes_in(three_rooms, single_row("a@b").repeat(2), series_header)
     == [`3: the id "a@b" is already on line 2`]
 }
 
 test "an id may look like a series' if no booking has it" {
   other = each(single_row("S@2027-03-11"), single_row("s@2027-03-18"), series_row("S@2027-03-18"))
-  expect mistakes_in(halls, series_row("S") + other, series_header) == []
+  expect mistakes_in(three_rooms, series_row("S") + other, series_header) == []
 }
 
 // Replaces one byte, or cuts the text off there.
@@ -174,15 +178,15 @@ test "a damaged series is read or refused, and never panics" (position: u16, new
   events = series_header
     + "S,,West,9999-10-29 10:00,9999-10-29 11:00,15,5,last Friday,9999-12-31,9999-11-26;\n"
     + "T,,West,0000-01-01 10:00,0000-01-01 11:00,15,5,every 12 weeks,0000-12-31,0000-01-01\n"
-  _ = read_events(damaged(events, position, new_byte), read_rooms(halls)) catch e {
+  _ = read_events(damaged(events, position, new_byte), read_rooms(three_rooms)) catch e {
     expect not e.list.is_empty()
   }
 }
 
 test "a damaged file is read or refused, and never panics" (position: u16, new_byte: u8?) {
   events = event_header + "7,\"A, b\",West,2027-03-04 10:00,2027-03-04T11:00:30,15,5\n"
-  _ = read_rooms(damaged(halls, position, new_byte)) catch e { expect not e.list.is_empty() }
-  _ = read_events(damaged(events, position, new_byte), read_rooms(halls)) catch e {
+  _ = read_rooms(damaged(three_rooms, position, new_byte)) catch e { expect not e.list.is_empty() }
+  _ = read_events(damaged(events, position, new_byte), read_rooms(three_rooms)) catch e {
     expect not e.list.is_empty()
   }
 }

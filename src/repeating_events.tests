@@ -1,8 +1,6 @@
 // These tests run the real main on calendars that have series.
 import server/scenarios { CommandResult }
-import ./command { expect_run, refusal }
-
-const halls = "room,blocks,setup,cleanup\nHall,East,30,30\nEast,Hall,,\n"
+import ./command { expect_run, hall_with_minutes, refusal }
 
 test "a weekly clash is shown as one problem" with scenarios {
   events = """
@@ -37,7 +35,7 @@ test "a weekly clash is shown as one problem" with scenarios {
     Overlaps across a one-way restriction, which the new system won't notice: 0
 
     """
-  expect_run(halls, events, CommandResult { exit_code: 1, stdout })
+  expect_run(hall_with_minutes, events, CommandResult { exit_code: 1, stdout })
 }
 
 test "monthly and fortnightly series clash only on the dates that they share" with scenarios {
@@ -72,7 +70,7 @@ test "monthly and fortnightly series clash only on the dates that they share" wi
     Overlaps across a one-way restriction, which the new system won't notice: 0
 
     """
-  expect_run(halls, events, CommandResult { exit_code: 1, stdout })
+  expect_run(hall_with_minutes, events, CommandResult { exit_code: 1, stdout })
 }
 
 test "a series can clash with itself, and overlap another across a one-way restriction"
@@ -116,7 +114,7 @@ test "an exception has to be a date of the series" with scenarios {
     S1,Story time,Hall,2027-03-04 10:00,2027-03-04 11:00,,,weekly,2027-04-01,2027-03-11;2027-03-19
     """
   message = "events:2: except can only list dates of the series, not \"2027-03-19\""
-  expect_run(halls, events, refusal(message))
+  expect_run(hall_with_minutes, events, refusal(message))
 }
 
 test "a series has to start on its own kind of day" with scenarios {
@@ -126,7 +124,7 @@ test "a series has to start on its own kind of day" with scenarios {
     B,Book club,Hall,2027-03-09 19:00,2027-03-09 20:00,,,first Tuesday,2027-06-30,
     """
   message = "events:3: the start, 2027-03-09, isn't the first Tuesday of its month"
-  expect_run(halls, events, refusal(message))
+  expect_run(hall_with_minutes, events, refusal(message))
 }
 
 test "a single event can't have the id of a series' booking" with scenarios {
@@ -136,7 +134,7 @@ test "a single event can't have the id of a series' booking" with scenarios {
     S1,Story time,Hall,2027-03-04 10:00,2027-03-04 11:00,,,weekly,2027-04-01,
     """
   message = "events:3: a booking on line 2 already has the id \"S1@2027-03-11\""
-  expect_run(halls, events, refusal(message))
+  expect_run(hall_with_minutes, events, refusal(message))
 }
 
 test "a series may have 2,000 dates before exceptions" with scenarios {
@@ -158,7 +156,7 @@ test "a series may have 2,000 dates before exceptions" with scenarios {
     Overlaps across a one-way restriction, which the new system won't notice: 0
 
     """
-  expect_run(halls, events, CommandResult { exit_code: 0, stdout })
+  expect_run(hall_with_minutes, events, CommandResult { exit_code: 0, stdout })
 }
 
 test "a series of 2,001 dates is refused, even if one is excepted" with scenarios {
@@ -167,5 +165,5 @@ test "a series of 2,001 dates is refused, even if one is excepted" with scenario
     D,Homework help,East,2027-01-01 15:00,2027-01-01 17:00,,,daily,2032-06-23,2027-12-25
     """
   message = "events:2: the series has more than 2,000 dates"
-  expect_run(halls, events, refusal(message))
+  expect_run(hall_with_minutes, events, refusal(message))
 }

@@ -1,9 +1,77 @@
 // The claims count the rows that the CSV library finds. These tests are about the rows that a
 // person typed, which mistyped quotes can run together.
 import random
-import ./command { event_header, event_headings }
+import server/scenarios { CommandResult }
+import ./command { clean_run, event_header, event_headings, expect_run, refusal }
 import ./old_calendar { read_events, read_rooms }
 import ./sheet { Mistakes }
+
+// `place` is a file and a line, as in `rooms:3`.
+fn stray_quote_at(place: Str) -> CommandResult {
+  refusal(
+    "{place}: a quoted cell runs over what looks like another row;"
+      + " check for a stray quote or a ditto mark; if the cell is meant, take out its line breaks"
+  )
+}
+
+test "an event between two stray quotes isn't silently dropped or moved" with scenarios {
+  (title_1, contact_1, title_2, contact_2) = each(
+    ("Club", "\"", "Chess", "\""),
+    ("\"", "Ann", "\"", "Bo"),
+    ("\"Talk, Q&A", "Ann", "Vinyl 12\"", "Bo"),
+  )
+  events = "id,title,room,start,end,setup,cleanup,contact\n"
+    + "1,{title_1},Hall,2027-03-04 10:00,2027-03-04 11:00,,,{contact_1}\n"
+    + "2,{title_2},East,2027-03-04 11:00,2027-03-04 12:00,15,,{contact_2}\n"
+  expect_run("room,blocks\nHall,East\nEast,Hall\n", events, stray_quote_at("events:2"))
+}
+
+test "a room between two ditto marks isn't silently lost, with its restriction" with scenarios {
+  rooms = "room,blocks,floor\nHall,,1\nStudy,,\"\nMakerspace,Study,\"\n"
+  expect_run(rooms, event_header, stray_quote_at("rooms:3"))
+}
+
+test "a two-line title with no closing quote doesn't take the next event's time" with scenarios {
+  events = event_header
+    + "B,\"Author talk\nwith signing,Hall,2027-03-04 10:00,2027-03-04 11:00,,\n"
+    + "C,Vinyl night 12\",Hall,2027-03-04 10:30,2027-03-04 11:30,,\n"
+  expect_run("room,blocks\nHall,\n", events, stray_quote_at("events:2"))
+}
+
+test "several ditto marks in a row don't drop an event or a room" with scenarios {
+  dittos = `",","`
+  events = "id,title,room,start,end,setup,cleanup,contact,phone,team\n"
+    + "A,Tax help,Hall,2027-03-03 10:00,2027-03-03 11:00,,,Ann,x12,Adults\n"
+    + "B,Talk,Hall,2027-03-04 10:00,2027-03-04 11:00,,,{dittos}\n"
+    + "C,Chess,Hall,2027-03-04 10:00,2027-03-04 11:00,,,{dittos}\n"
+  expect_run("room,blocks\nHall,\n", events, stray_quote_at("events:3"))
+  rooms = "room,blocks,floor,seats,phone\nHall,,1,80,x12\n"
+    + "Study,,{dittos}\nStory corner,Hall,{dittos}\n"
+  expect_run(rooms, event_header, stray_quote_at("rooms:3"))
+}
+
+test "a blank cell in quotes doesn't hide a room between two ditto marks" with scenarios {
+  rooms = "room,floor,blocks\nHall,1,Study\nStudy,\",\"\"\nStory corner,\",Hall\n"
+  expect_run(rooms, event_header, stray_quote_at("rooms:3"))
+}
+
+test "a note that could be two rows is refused, until its line break is taken out" with scenarios {
+  rooms = "room,blocks,notes\r\nHall,,\"Piano\r\nchairs, tables, stage\"\r\n"
+  expect_run(rooms, event_header, stray_quote_at("rooms:2"))
+  totals = "Rooms: 1\nResources: 1\nBookings: 0\nRoom columns with no effect: \"notes\"\n"
+  expect_run(rooms.replace("Piano\r\n", "Piano "), event_header, clean_run(totals))
+}
+
+test "a note is accepted if one side of its line break lacks a comma or a date" with scenarios {
+  rooms = "room,notes,blocks\nHall,\"Has chairs, tables,\nand a piano\",\n"
+  events = "id,title,room,start,end,setup,cleanup,description\n"
+    + "A,Crafts,Hall,2027-03-04 10:00,2027-03-04 11:00,,,\"All welcome.\n"
+    + "Bring pens, paper, glue, tape, card, ink, wool, felt, pins and string.\"\n"
+  totals = "Rooms: 1\nResources: 1\nBookings: 1\n"
+    + "Room columns with no effect: \"notes\"\n"
+    + "Event columns with no effect: \"description\"\n"
+  expect_run(rooms, events, clean_run(totals))
+}
 
 // Each has a header and five rows, and ends with a copied column and a blank one.
 const typed_rooms = """
