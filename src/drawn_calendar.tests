@@ -155,7 +155,8 @@ pub data Series {
   spared: Steps,        // one date that's kept anyway
 }
 
-// What makes each entry a series, if anything does. With none at all, the file is an old one.
+// What makes each entry a series, if anything does. A calendar with no Repeats at all is typed
+// without the columns `repeat`, `until` and `except`.
 pub type Repeats = [Series?; 12]
 
 pub fn series_in(repeats: Repeats?, row: Int) -> Series? { (try repeats)[row] }

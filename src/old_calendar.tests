@@ -27,7 +27,7 @@ test "each mistake in the room table is named, in order" {
   ]
 }
 
-test "an event's cells go to the right fields, and a blank time for cleanup is none" {
+test "an event's cells go to the right fields, and a blank is 0 if its room gives none" {
   row = "7,Talk,WEST,1970-01-01 01:00,1970-01-01 02:00,15,\n"
   expect read_events(event_header + row, read_rooms(three_rooms)).bookings
       .map(booking => booking.event)
