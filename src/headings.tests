@@ -23,6 +23,17 @@ test "minutes under `Clean-up` aren't silently passed over" with scenarios {
   expect_run(hall_with_minutes.replace("cleanup", "Clean-up"), talk_then_chess, refusal(message))
 }
 
+test "a date under `except 2` isn't silently booked" with scenarios {
+  rooms = "room,blocks\nHall,East\nEast,Hall\n"
+  events = """
+    id,title,room,start,end,setup,cleanup,repeat,until,except,except 2
+    S,Story time,Hall,2027-03-04 10:00,2027-03-04 11:00,,,weekly,2027-03-25,2027-03-11,2027-03-18
+    """
+  message = `events:1: the column "except 2" resembles "except", but wouldn't be read as it;`
+    + " merge or rename it"
+  expect_run(rooms, events, refusal(message))
+}
+
 test "a heading with other words in it is only copied" with scenarios {
   rooms = "room,blocks,setup notes,blocks of seats\nHall,East,30 chairs,4\nEast,Hall,,2\n"
   printed = """

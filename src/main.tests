@@ -3,7 +3,7 @@
 import server/scenarios { CommandResult, read_file, run_command, write_file }
 import ./command {
   converted_bookings, converted_resources, converted_rooms, event_header, example_events,
-  example_report, example_rooms, with_files,
+  example_report, example_rooms, expect_run, refusal, with_files,
 }
 
 test "the example's report" with scenarios {
@@ -23,11 +23,72 @@ test "the example's files" with scenarios {
   })
 }
 
+test "a hall's halves can be used at once, and the hall as soon as they're free" with scenarios {
+  rooms = """
+    room,blocks
+    Hall,East;West;Hall
+    East,Hall
+    West,Hall
+    Story,Quiet;Craft
+    Quiet,Story;Craft
+    Craft,Story;Quiet
+    """
+  events = """
+    id,title,room,start,end,setup,cleanup
+    1,Chess,East,2027-03-04 10:00,2027-03-04 11:00,,15
+    2,Knitting,West,2027-03-04 10:00,2027-03-04 11:15,,
+    3,Talk,Hall,2027-03-04 11:45,2027-03-04 13:00,30,
+    """
+  stdout = """
+    Rooms: 6
+    Resources: 3
+    Bookings: 3
+
+    One-way restrictions, which the new system won't enforce: 0
+
+    Clashes newly exposed by setup and cleanup: 0
+
+    Clashes that were already in the advertised times: 0
+
+    Overlaps across a one-way restriction, which the new system won't notice: 0
+
+    """
+  expect_run(rooms, events, CommandResult { exit_code: 0, stdout })
+}
+
 test "an empty calendar has nothing to review, unless a restriction is one-way" with scenarios {
   (rooms, exit_code) = each((example_rooms, u8(1)), ("room,blocks\n", u8(0)))
   with_files(rooms, event_header, () => {
     expect run_command("rooms events").exit_code == exit_code
   })
+}
+
+test "a clash of one second is found, however the files were typed" with scenarios {
+  rooms = "\u{feff}room,blocks,\r\n,,\r\nHall,east,\r\nEast, HALL ,"
+  events = """
+    id,title,room,start,end,setup,cleanup
+    a,Talk,hall,2027-12-31T23:00,2027-12-31T23:45:01,,15
+
+    A,Film,East,2028-01-01 00:00:00,2028-01-01 01:00,,
+    """
+  stdout = """
+    Rooms: 2
+    Resources: 1
+    Bookings: 2
+
+    One-way restrictions, which the new system won't enforce: 0
+
+    Clashes newly exposed by setup and cleanup: 1
+      a and A overlap 2028-01-01 00:00 to 00:00:01
+        a "Talk" in Hall, 2027-12-31 23:00 to 23:45:01, setup 0 min, cleanup 15 min
+        A "Film" in East, 2028-01-01 00:00 to 01:00, setup 0 min, cleanup 0 min
+
+    Clashes that were already in the advertised times: 0
+
+    Overlaps across a one-way restriction, which the new system won't notice: 0
+
+    """
+  expect_run(rooms, events, CommandResult { exit_code: 1, stdout })
 }
 
 test "one-way restrictions are listed once each, as the table orders them" with scenarios {
@@ -70,6 +131,16 @@ test "bad input is refused, with its file and line" with scenarios {
   })
 }
 
+test "if both files have mistakes, only the room table's are listed" with scenarios {
+  rooms = "room,blocks\nHall,East\nEast,Hall;Atic\n"
+  events = """
+    id,title,room,start,end,setup,cleanup
+    1,Talk,Cellar,2027-03-04 10:00,2027-03-04 11:00,,
+    """
+  message = `rooms:3: it blocks "Atic", which has no row of its own`
+  expect_run(rooms, events, refusal(message))
+}
+
 test "a detail can't take the name of a column that the output has" with scenarios {
   (headings, _) = converted_bookings.cut('\n')
   for heading in headings.split(',') {
@@ -81,4 +152,14 @@ test "a detail can't take the name of a column that the output has" with scenari
   with_files("room,blocks,resources\n", event_header, () => {
     expect run_command("rooms events").exit_code == 2
   })
+}
+
+test "a column that the output adds is refused in any case, with advice" with scenarios {
+  rooms = "room,blocks\nHall,East\nEast,Hall\n"
+  events = """
+    id,title,room,start,end,setup,cleanup,Resources
+    1,Talk,Hall,2027-03-04 10:00,2027-03-04 11:00,,,Projector
+    """
+  message = `events:1: rename the column "resources", since the output has its own`
+  expect_run(rooms, events, refusal(message))
 }

@@ -127,6 +127,17 @@ test "a series has to start on its own kind of day" with scenarios {
   expect_run(hall_with_minutes, events, refusal(message))
 }
 
+test "a single event can't have the id of a series' row" with scenarios {
+  rooms = "room,blocks\nHall,East\nEast,Hall\n"
+  events = """
+    id,title,room,start,end,setup,cleanup,repeat,until,except
+    S,Story time,Hall,2027-03-04 10:00,2027-03-04 11:00,,,weekly,2027-03-18,
+    S,Sewing,East,2027-05-01 10:00,2027-05-01 11:00,,,,,
+    """
+  message = `events:3: the id "S" is already on line 2`
+  expect_run(rooms, events, refusal(message))
+}
+
 test "a single event can't have the id of a series' booking" with scenarios {
   events = """
     id,title,room,start,end,setup,cleanup,repeat,until,except
@@ -135,6 +146,39 @@ test "a single event can't have the id of a series' booking" with scenarios {
     """
   message = "events:3: a booking on line 2 already has the id \"S1@2027-03-11\""
   expect_run(hall_with_minutes, events, refusal(message))
+}
+
+test "a single event may have an excepted date's id, and isn't gathered with that series"
+    with scenarios {
+  rooms = "room,blocks\nHall,East\nEast,Hall\n"
+  events = """
+    id,title,room,start,end,setup,cleanup,repeat,until,except
+    S1,Story time,Hall,2027-03-04 10:00,2027-03-04 11:00,,,weekly,2027-03-18,2027-03-11
+    S1@2027-03-11,Puppets,Hall,2027-03-11 10:00,2027-03-11 11:15,,,,,
+    C,Chess,East,2027-03-04 10:30,2027-03-04 12:00,,,weekly,2027-03-18,
+    """
+  stdout = """
+    Rooms: 2
+    Resources: 1
+    Bookings: 6
+
+    One-way restrictions, which the new system won't enforce: 0
+
+    Clashes newly exposed by setup and cleanup: 0
+
+    Clashes that were already in the advertised times: 3
+      S1@2027-03-04 and C@2027-03-04 overlap 2027-03-04 10:30 to 11:00
+        S1@2027-03-04 "Story time" in Hall, 2027-03-04 10:00 to 11:00, setup 0 min, cleanup 0 min
+        C@2027-03-04 "Chess" in East, 2027-03-04 10:30 to 12:00, setup 0 min, cleanup 0 min
+        also S1@2027-03-18 and C@2027-03-18 overlap 2027-03-18 10:30 to 11:00
+      S1@2027-03-11 and C@2027-03-11 overlap 2027-03-11 10:30 to 11:15
+        S1@2027-03-11 "Puppets" in Hall, 2027-03-11 10:00 to 11:15, setup 0 min, cleanup 0 min
+        C@2027-03-11 "Chess" in East, 2027-03-11 10:30 to 12:00, setup 0 min, cleanup 0 min
+
+    Overlaps across a one-way restriction, which the new system won't notice: 0
+
+    """
+  expect_run(rooms, events, CommandResult { exit_code: 1, stdout })
 }
 
 test "a series may have 2,000 dates before exceptions" with scenarios {

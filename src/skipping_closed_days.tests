@@ -162,6 +162,17 @@ test "a single event on a closed date is neither booked nor silently dropped" wi
   expect_run(halls, series_header + rows, refusal(message), "--closed 2027-03-11")
 }
 
+test "a closed date is refused in a file that has no columns for series" with scenarios {
+  rooms = "room,blocks\nHall,East\nEast,Hall\n"
+  events = """
+    id,title,room,start,end,setup,cleanup
+    T,Talk,Hall,2027-03-10 10:00,2027-03-10 11:00,,
+    V,Voting,Hall,2027-03-11 07:00,2027-03-11 20:00,,
+    """
+  message = "events:3: the event starts on 2027-03-11, which is closed; move or remove it"
+  expect_run(rooms, events, refusal(message), "--closed 2027-03-11")
+}
+
 test "a series with no open date isn't silently dropped" with scenarios {
   (exceptions, closed) = each(("", "2027-03-04..2027-03-11"), ("2027-03-04", "2027-03-11"))
   rows = "S1,Story time,Hall,2027-03-04 10:00,2027-03-04 11:00,,,weekly,2027-03-11,{exceptions}"
