@@ -7,7 +7,7 @@ import unicode
 import ./bookings { Booking, Event, Span, dated_id, dates_have_own_ids }
 import ./closed_days { ClosedDays }
 import ./rooms { Room, RoomId }
-import ./series { Booked, are_by_row_and_date }
+import ./event_dates { Booked, are_by_row_and_date }
 import ./sheet { Mistake, Row, Sheet, are_single_rows, is_sheet_of, records_in }
 import ./wall_clock { Minutes, WallTime }
 
@@ -362,10 +362,10 @@ spec fn is_from(event: Event, row: Row, room_table: RoomTable) -> Bool {
     and not event.is_repeated
 }
 
-spec fn series_of(row: Row) -> series.Cells {
+spec fn date_rule_of(row: Row) -> event_dates.DateRule {
   [.., repeat, until, exceptions] = row.cells
-    else return series.Cells { repeat: "", until: "", exceptions: "" }
-  series.Cells { repeat, until, exceptions }
+    else return event_dates.DateRule { repeat: "", until: "", exceptions: "" }
+  event_dates.DateRule { repeat, until, exceptions }
 }
 
 spec fn is_booked_from(
@@ -375,14 +375,14 @@ spec fn is_booked_from(
   closed: ClosedDays,
 ) -> Bool {
   any event: Event {
-    is_from(event, row, room_table) and series_of(row).give(event, booking, closed)
+    is_from(event, row, room_table) and date_rule_of(row).makes_booking(event, booking, closed)
   }
 }
 
 spec fn calls_for(row: Row, day: DayNumber, closed: ClosedDays) -> Bool {
   row.cells is [_, _, _, start, ..]
     and wall_clock.parse(start) is some(first)
-    and series_of(row).call_for(first.floor_div(86_400), day, closed)
+    and date_rule_of(row).books_on(first.floor_div(86_400), day, closed)
 }
 
 // There's exactly one booking for each date of each row, and no other.
@@ -410,7 +410,7 @@ spec fn has_each_date(bookings: [Booking], position: Int, row: Row, closed: Clos
 spec fn skipped_of(row: Row, closed: ClosedDays) -> Int {
   [_, _, _, start, ..] = row.cells else return 0
   first = wall_clock.parse(start) else return 0
-  series_of(row).count_skipped(first.floor_div(86_400), closed)
+  date_rule_of(row).count_skipped(first.floor_div(86_400), closed)
 }
 
 spec fn count_skipped(rows: [Row], closed: ClosedDays) -> Int {
@@ -422,7 +422,7 @@ spec fn is_bookable(row: Row, room_table: RoomTable, closed: ClosedDays) -> Bool
   any event: Event {
     is_from(event, row, room_table)
       and not event.id.is_empty()
-      and series_of(row).suit(event, closed)
+      and date_rule_of(row).can_book(event, closed)
   }
 }
 
@@ -453,7 +453,7 @@ spec fn have_no_id_in_common(row: Row, other: Row, closed: ClosedDays) -> Bool {
 
 spec fn id_on(row: Row, day: DayNumber) -> [u8] {
   id = row.cells.first() else return []
-  if series_of(row).repeat == "" { id.bytes } else { dated_id(id, day) }
+  if date_rule_of(row).repeat == "" { id.bytes } else { dated_id(id, day) }
 }
 
 spec fn have_own_ids(booked: [Booking]) -> Bool {
@@ -601,7 +601,7 @@ fn book(row: Row, position: Size, room_table: RoomTable, closed: ClosedDays) -> 
 
   event = read_event(row, position, room_table)
   [.., repeat, until, exceptions] = row.cells else panic("a row has a cell for each known column")
-  series.Cells { repeat, until, exceptions }.book(event, closed) catch e {
+  event_dates.DateRule { repeat, until, exceptions }.book(event, closed) catch e {
     fail mistake(row, e.message)
   }
 }

@@ -4,7 +4,7 @@ part of old_calendar
 spec fn is_named_by(event: Event, row: Row, closed: ClosedDays) -> Bool {
   calls_for(row, event.day(), closed)
     and event.id.bytes == id_on(row, event.day())
-    and event.is_repeated == (series_of(row).repeat != "")
+    and event.is_repeated == (date_rule_of(row).repeat != "")
     and not row.cells.is_empty()
 }
 

@@ -1,7 +1,7 @@
 // The series starts on Thursday 2027-03-04. Returns its dates, or what's wrong with it.
 fn outcome(repeat: Str, until: Str, exceptions: Str = "") -> Text {
   first = Date { year: 2027, month: 3, day: 4 }.day_number()
-  days = Cells { repeat, until, exceptions }.remaining_dates(first) catch e { return e.message }
+  days = DateRule { repeat, until, exceptions }.remaining_dates(first) catch e { return e.message }
   days.map(day => "{Date.from_day_number(day)}").join(" ")
 }
 

@@ -1,5 +1,5 @@
-// Books an event on each date that its row's `repeat`, `until` and `except` cells give, unless the
-// library is closed.
+// Books an event on each of its dates. A single event has just one. A series has those that its
+// row's `repeat`, `until` and `except` cells give, apart from any when the library is closed.
 part proofs/skipped_dates
 
 import time { Date, DayNumber }
@@ -8,8 +8,11 @@ import ./bookings { Booking, Event, reserve, reserve_on }
 import ./closed_days { ClosedDays }
 import ./repeats { are_rising, count_due, is_due, max_dates }
 
-pub data Cells { repeat: Text, until: Text, exceptions: Text }
+// A row's `repeat`, `until` and `except` cells, which nothing has checked yet. If `repeat` is
+// blank, the row is a single event.
+pub data DateRule { repeat: Text, until: Text, exceptions: Text }
 
+// Why a row can't be booked.
 pub data Problem { message: Text }
 
 // `skipped` counts the dates that have no booking only because they're closed.
@@ -20,22 +23,25 @@ spec fn is_spelling_of(text: Str, day: Int) -> Bool {
 }
 
 // The day is a date of the series that starts on `first`, whether or not it's excepted.
-spec fn Cells.has_date(self, first: Int, day: Int) -> Bool {
+spec fn DateRule.has_date(self, first: Int, day: Int) -> Bool {
   repeats.parse(@repeat) is some(repeat)
     and time.parsed_date(@until) is some(until)
     and first <= day <= time.epoch_day(until)
     and is_due(repeat, first, day)
 }
 
-spec fn lists(cell: Str, day: Int) -> Bool {
+spec fn lists_date(cell: Str, day: Int) -> Bool {
   any part in cell.split(';').list() { is_spelling_of(unicode.trim(part), day) }
 }
 
-spec fn Cells.keeps(self, first: Int, day: Int) -> Bool {
-  @has_date(first, day) and not lists(@exceptions, day)
+// The day is a date of the series, and isn't excepted. It may still be closed.
+spec fn DateRule.keeps_date(self, first: Int, day: Int) -> Bool {
+  @has_date(first, day) and not lists_date(@exceptions, day)
 }
 
-spec fn Cells.are_valid(self, first: Int) -> Bool {
+// The series starts on one of its own dates, has at most 2,000, and excepts only its own, but not
+// all of them.
+spec fn DateRule.is_valid_series(self, first: Int) -> Bool {
   repeats.parse(@repeat) is some(repeat)
     and time.parsed_date(@until) is some(until)
     and @has_date(first, first)
@@ -45,36 +51,44 @@ spec fn Cells.are_valid(self, first: Int) -> Bool {
         or (time.parsed_date(unicode.trim(part)) is some(date)
           and @has_date(first, time.epoch_day(date)))
     })
-    and any day: DayNumber { @keeps(first, day) }
+    and any day: DayNumber { @keeps_date(first, day) }
 }
 
 // A row that starts on `first` is to have a booking on `day`.
-pub spec fn Cells.call_for(self, first: Int, day: Int, closed: ClosedDays) -> Bool {
-  not closed.include(day) and if @repeat == "" { day == first } else { @keeps(first, day) }
+pub spec fn DateRule.books_on(self, first: Int, day: Int, closed: ClosedDays) -> Bool {
+  not closed.include(day) and if @repeat == "" { day == first } else { @keeps_date(first, day) }
 }
 
-pub spec fn Cells.give(self, event: Event, booking: Booking, closed: ClosedDays) -> Bool {
-  @call_for(event.day(), booking.event.day(), closed)
+// The booking is one that the row is to have: the single event itself, or one date of its series.
+pub spec fn DateRule.makes_booking(
+  self,
+  event: Event,
+  booking: Booking,
+  closed: ClosedDays,
+) -> Bool {
+  @books_on(event.day(), booking.event.day(), closed)
     and if @repeat == "" { booking.event == event } else { booking.event.is_repeat_of(event) }
 }
 
-pub spec fn Cells.suit(self, event: Event, closed: ClosedDays) -> Bool {
+// The cells are valid, and leave the event at least one open date. On each such date, its reserved
+// time is within the years 0000 to 9999.
+pub spec fn DateRule.can_book(self, event: Event, closed: ClosedDays) -> Bool {
   opaque
 
-  (if @repeat == "" { @until == "" and @exceptions == "" } else { @are_valid(event.day()) })
-    and (any day: DayNumber { @call_for(event.day(), day, closed) })
+  (if @repeat == "" { @until == "" and @exceptions == "" } else { @is_valid_series(event.day()) })
+    and (any day: DayNumber { @books_on(event.day(), day, closed) })
     and every day: DayNumber {
-      if @call_for(event.day(), day, closed) { event.fits_on(day) }
+      if @books_on(event.day(), day, closed) { event.fits_on(day) }
     }
 }
 
 // How many of a series' dates are closed, and not excepted too.
-pub spec fn Cells.count_skipped(self, first: Int, closed: ClosedDays) -> Int {
+pub spec fn DateRule.count_skipped(self, first: Int, closed: ClosedDays) -> Int {
   opaque
 
   until = time.parsed_date(@until) else return 0
   range_list(first, time.epoch_day(until) + 1)
-    .count(day => @keeps(first, day) and closed.include(day))
+    .count(day => @keeps_date(first, day) and closed.include(day))
 }
 
 // They're in order of row and then of date, so no row has two on one date.
@@ -87,19 +101,20 @@ pub spec fn are_by_row_and_date(bookings: [Booking]) -> Bool {
   }
 }
 
-pub fn Cells.book(self, take event: Event, closed: ClosedDays) -> Booked {
-  claim succeeds == @suit(old event, closed)
+// For a series, `event` has the row's own id and its first date.
+pub fn DateRule.book(self, take event: Event, closed: ClosedDays) -> Booked {
+  claim succeeds == @can_book(old event, closed)
   claim if succeeds {
     not result.bookings.is_empty() and are_by_row_and_date(result.bookings)
   }
 
   claim if succeeds {
-    every booking in result.bookings { @give(old event, booking, closed) }
+    every booking in result.bookings { @makes_booking(old event, booking, closed) }
   }
 
   claim if succeeds {
     every day: DayNumber {
-      if @call_for(old event.day(), day, closed) {
+      if @books_on(old event.day(), day, closed) {
         any booking in result.bookings { booking.event.day() == day }
       }
     }
@@ -108,30 +123,18 @@ pub fn Cells.book(self, take event: Event, closed: ClosedDays) -> Booked {
   claim if succeeds { result.skipped == @count_skipped(old event.day(), closed) }
 
   if @repeat.is_empty() {
-    if not (@until.is_empty() and @exceptions.is_empty()) {
-      fail Problem { message: "until and except are only for a series, and repeat is blank" }
-    }
-
-    // Skipping it would drop a whole row, and the report's count wouldn't say which.
-    if closed.has(event.day()) {
-      date = Date.from_day_number(event.day())
-      fail Problem { message: "the event starts on {date}, which is closed; move or remove it" }
-    }
-
-    booking = reserve(event)
-      else fail Problem { message: "setup or cleanup reaches outside the years 0000 to 9999" }
-    return Booked { bookings: [booking], skipped: 0 }
+    return Booked { bookings: [@book_single(event, closed)], skipped: 0 }
   }
 
-  (days, skipped) = @open_dates(event.day(), closed)
+  OpenDates { days, skipped } = @open_dates(event.day(), closed)
   if days.is_empty() {
     fail Problem { message: "every date of the series is closed or excepted; move or remove it" }
   }
 
-  prove @call_for(event.day(), days[0], closed)
+  prove @books_on(event.day(), days[0], closed)
 
   // So a good row is never refused below.
-  prove if @suit(event, closed) {
+  prove if @can_book(event, closed) {
     every day in days { event.fits_on(day) }
   }
 
@@ -142,30 +145,49 @@ pub fn Cells.book(self, take event: Event, closed: ClosedDays) -> Booked {
   Booked { bookings, skipped }
 }
 
-// The dates that aren't excepted or closed, in order, and how many are only closed.
-fn Cells.open_dates(self, first: DayNumber, closed: ClosedDays) -> (List<DayNumber>, Size) {
-  claim succeeds == @are_valid(first)
+fn DateRule.book_single(self, take event: Event, closed: ClosedDays) -> Booking {
+  if not (@until.is_empty() and @exceptions.is_empty()) {
+    fail Problem { message: "until and except are only for a series, and repeat is blank" }
+  }
+
+  // Skipping it would drop a whole row, and the report's count wouldn't say which.
+  if closed.has(event.day()) {
+    date = Date.from_day_number(event.day())
+    fail Problem { message: "the event starts on {date}, which is closed; move or remove it" }
+  }
+
+  reserve(event)
+    else fail Problem { message: "setup or cleanup reaches outside the years 0000 to 9999" }
+}
+
+data OpenDates {
+  days: List<DayNumber>,  // the dates of a series that aren't excepted or closed, in order
+  skipped: Size,          // how many more are closed, and aren't excepted
+}
+
+fn DateRule.open_dates(self, first: DayNumber, closed: ClosedDays) -> OpenDates {
+  claim succeeds == @is_valid_series(first)
   claim if succeeds {
-    are_rising(result.0) and every day: DayNumber {
-      result.0.has(day) == (@keeps(first, day) and not closed.include(day))
+    are_rising(result.days) and every day: DayNumber {
+      result.days.has(day) == (@keeps_date(first, day) and not closed.include(day))
     }
   }
 
-  claim if succeeds { result.1 == @count_skipped(first, closed) }
+  claim if succeeds { result.skipped == @count_skipped(first, closed) }
 
   days = @remaining_dates(first)
   proof skipped_dates_are_counted(self, first, days, closed)
   open_days = days.filter(day => not closed.has(day))
-  (open_days, days.size - open_days.size)
+  OpenDates { days: open_days, skipped: days.size - open_days.size }
 }
 
 // The dates that aren't excepted, in order.
-fn Cells.remaining_dates(self, first: DayNumber) -> List<DayNumber> {
-  claim succeeds == @are_valid(first)
+fn DateRule.remaining_dates(self, first: DayNumber) -> List<DayNumber> {
+  claim succeeds == @is_valid_series(first)
   claim if succeeds {
     not result.is_empty()
       and are_rising(result)
-      and every day: DayNumber { result.has(day) == @keeps(first, day) }
+      and every day: DayNumber { result.has(day) == @keeps_date(first, day) }
   }
 
   repeat = repeats.parse(@repeat) else fail Problem {
@@ -193,7 +215,7 @@ fn Cells.remaining_dates(self, first: DayNumber) -> List<DayNumber> {
     fail Problem { message: "every date of the series is excepted" }
   }
 
-  prove @keeps(first, remaining[0])
+  prove @keeps_date(first, remaining[0])
   remaining
 }
 
@@ -205,7 +227,7 @@ fn read_exceptions(cell: Str, days: [DayNumber]) -> Set<DayNumber> {
   claim succeeds
     == every part in cell.split(';').list() { is_blank_or_among(unicode.trim(part), days) }
   claim if succeeds {
-    every day: DayNumber { result.has(day) == lists(cell, day) }
+    every day: DayNumber { result.has(day) == lists_date(cell, day) }
   }
 
   parts = cell.split(';').list()
