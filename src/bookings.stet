@@ -13,9 +13,9 @@ pub data Event {
   advertised: Span,
   setup: Minutes,
   cleanup: Minutes,
-  details: List<Text> = [],   // its other cells, which are only carried across
-  row: Size = 0,              // which of the file's rows of events it's from, counting from 0
-  is_repeated: Bool = false,  // whether it's one date of a series
+  copied_cells: List<Text> = [],  // its other cells, which are only copied to the output
+  row: Size = 0,                  // which of the file's rows of events it's from, counting from 0
+  is_repeated: Bool = false,      // whether it's one date of a series
 }
 
 // The day of its advertised start.
@@ -42,7 +42,7 @@ pub spec fn Event.is_repeat_of(self, original: Event) -> Bool {
     and @room == original.room
     and @setup == original.setup
     and @cleanup == original.cleanup
-    and @details == original.details
+    and @copied_cells == original.copied_cells
     and @row == original.row
     and @is_repeated
 }

@@ -271,22 +271,22 @@ pub fn copied_cells(count: CopiedCount, row: Int) -> List<Text> {
 }
 
 // The room table's other headings, or with a room its other cells, which rooms.csv has to carry.
-pub fn Calendar.room_details(self, room: RoomNumber?) -> List<Text> {
+pub fn Calendar.copied_for_room(self, room: RoomNumber?) -> List<Text> {
   count = @copied_room_columns
-  var details = if room is some(row) { copied_cells(count, row) } else { copied_headings(count) }
+  var copied = if room is some(row) { copied_cells(count, row) } else { copied_headings(count) }
   for (name, drawn) in [("setup", @room_setup), ("cleanup", @room_cleanup)] {
     column = drawn else continue
     heading: Text = if column.is_in_capitals { " {name.upper_ascii()} " } else { name }
     cell: Text = if room is some(row) { column.cells[row].cell } else { heading }
-    details.insert(min(column.place, details.size), cell)
+    copied.insert(min(column.place, copied.size), cell)
   }
 
-  details
+  copied
 }
 
 pub fn Calendar.room_file(self, edit typist: Rng) -> Text {
   headings: List<Text> = ["room", "blocks"]
-  copied = @room_details(none)
+  copied = @copied_for_room(none)
   var rows: List<List<Text>> = [typed_header(headings, copied, edit typist)]
   for a in 0..room_count {
     var listed = List<Text>()
@@ -300,7 +300,7 @@ pub fn Calendar.room_file(self, edit typist: Rng) -> Text {
     }
 
     cells: List<Text> = [padded(room_name(a), edit typist), listed.join(";")]
-    rows.push(cells + @room_details(a))
+    rows.push(cells + @copied_for_room(a))
   }
 
   typed_file(rows, copied.size, edit typist)

@@ -156,7 +156,7 @@ test "a heading with anything else in it is copied, and has no effect" (heading:
   for other in ["s", " notes", ".", "/", ":", "(", "\u{2013}", "é", "٢"] {
     for typed in [heading.typed() + other, other + heading.typed()] {
       room_table = read_rooms(table_with(typed, has_blocks: true))
-      expect room_table.detail_columns == [typed]
+      expect room_table.copied_headings == [typed]
       room = room_table.rooms[0]
       expect room.blocks.is_empty() and room.setup == 0 and room.cleanup == 0
     }
@@ -166,9 +166,9 @@ test "a heading with anything else in it is copied, and has no effect" (heading:
 test "a heading that only resembles one of a series' is refused among the events" {
   (typed, meant) = each(("except 2", "except"), ("Re-peat", "repeat"), ("UNTIL_", "until"))
   room_table = read_rooms("room,blocks,{meant},{typed}\n")
-  expect room_table.detail_columns == [meant, typed]
+  expect room_table.copied_headings == [meant, typed]
   headings = "{event_headings}{each("", ",repeat,until,except")}"
-  expect read_events("{headings},{typed} notes\n", room_table).detail_columns == ["{typed} notes"]
+  expect read_events("{headings},{typed} notes\n", room_table).copied_headings == ["{typed} notes"]
   _ = read_events("\n{headings},{typed}\n", room_table) catch e {
     expect e.list.size == 1 and e.list[0].line == 2
     expect e.list[0].message.contains("\"{typed}\" resembles \"{meant}\"")
@@ -180,9 +180,9 @@ test "a heading that only resembles one of a series' is refused among the events
 
 test "no other column is guarded, in the room table or among the events" {
   room_table = read_rooms("room,blocks,room 2,block,2,-\n")
-  expect room_table.detail_columns == ["room 2", "block", "2", "-"]
+  expect room_table.copied_headings == ["room 2", "block", "2", "-"]
   events = "{event_headings},Set up,cleanup 2,blocks 2\n"
-  expect read_events(events, room_table).detail_columns == ["Set up", "cleanup 2", "blocks 2"]
+  expect read_events(events, room_table).copied_headings == ["Set up", "cleanup 2", "blocks 2"]
 }
 
 type Word = room | blocks | setup | cleanup | start | repeat | until | exceptions | floor

@@ -141,7 +141,7 @@ test "if both files have mistakes, only the room table's are listed" with scenar
   expect_run(rooms, events, refusal(message))
 }
 
-test "a detail can't take the name of a column that the output has" with scenarios {
+test "a copied column can't take the name of a column that the output has" with scenarios {
   (headings, _) = converted_bookings.cut('\n')
   for heading in headings.split(',') {
     with_files(example_rooms, "{heading},{event_header}", () => {

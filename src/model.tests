@@ -179,7 +179,7 @@ fn expect_rooms(calendar: Calendar, rooms: [List<Text>], resources: [List<Text>]
   for a, row in rooms {
     listed = resources.filter(resource => resource[1].split(';').has(room_name(a)))
     cells: List<Text> = [room_name(a), listed.map(resource => resource[0]).join(";")]
-    expect row == cells + calendar.room_details(a)
+    expect row == cells + calendar.copied_for_room(a)
     for b, other in rooms {
       is_shared = row[1].split(';').any(name => name != "" and other[1].split(';').has(name))
       expect is_shared == (a == b or (calendar.blocks[a][b] and calendar.blocks[b][a]))
@@ -234,7 +234,7 @@ fn expect_model(calendar: Calendar, repeats: Repeats?, seed: u32, closures: [Clo
     }
 
     expect run.stderr == ""
-    rooms = saved_rows("rooms.csv", ["room", "resources"], calendar.room_details(none))
+    rooms = saved_rows("rooms.csv", ["room", "resources"], calendar.copied_for_room(none))
     resources = saved_rows("resources.csv", ["resource", "rooms"])
     expect_rooms(calendar, rooms, resources)
     expect_bookings(calendar, stays, rooms)

@@ -62,7 +62,7 @@ spec fn describes_room(cells: [Text], room: Room, id: Int, plan: Plan) -> Bool {
   cells is [name, resources, ..]
     and name == room.name
     and lists_resources(resources, plan, id)
-    and cells[2..] == room.details
+    and cells[2..] == room.copied_cells
 }
 
 pub fn rooms_file(room_table: RoomTable, plan: Plan) -> Text {
@@ -72,12 +72,12 @@ pub fn rooms_file(room_table: RoomTable, plan: Plan) -> Text {
     is_csv_of(result, rows)
       and rows.size == room_table.rooms.size + 1
       and rows[0] is ["room", "resources", ..]
-      and rows[0][2..] == room_table.detail_columns
+      and rows[0][2..] == room_table.copied_headings
       and every id, room in room_table.rooms { describes_room(rows[id + 1], room, id, plan) }
   }
 
   columns: List<Text> = ["room", "resources"]
-  header = columns + room_table.detail_columns
+  header = columns + room_table.copied_headings
   var file = CsvFile(header)
   for id, room in room_table.rooms {
     invariant file.rows.size == id + 1 and file.rows[0] == header
@@ -86,7 +86,7 @@ pub fn rooms_file(room_table: RoomTable, plan: Plan) -> Text {
     }
 
     cells: List<Text> = [room.name, resources_cell(plan, id)]
-    file.add(cells + room.details)
+    file.add(cells + room.copied_cells)
   }
 
   file.into_text()
@@ -109,7 +109,7 @@ spec fn describes_booking(cells: [Text], booking: Booking, rooms: [Room], plan: 
     and reads_as(reserved_start, booking.reserved.start)
     and reads_as(reserved_end, booking.reserved.end)
     and lists_resources(resources, plan, event.room)
-    and cells[8..] == event.details
+    and cells[8..] == event.copied_cells
 }
 
 pub fn bookings_file(schedule: Schedule, rooms: [Room], plan: Plan) -> Text {
@@ -129,7 +129,7 @@ pub fn bookings_file(schedule: Schedule, rooms: [Room], plan: Plan) -> Text {
         "resources",
         ..,
       ]
-      and rows[0][8..] == schedule.detail_columns
+      and rows[0][8..] == schedule.copied_headings
       and every at, booking in schedule.bookings {
         describes_booking(rows[at + 1], booking, rooms, plan)
       }
@@ -138,7 +138,7 @@ pub fn bookings_file(schedule: Schedule, rooms: [Room], plan: Plan) -> Text {
   columns: List<Text> = [
     "id", "title", "room", "start", "end", "reserved_start", "reserved_end", "resources",
   ]
-  header = columns + schedule.detail_columns
+  header = columns + schedule.copied_headings
   var file = CsvFile(header)
   for done, booking in schedule.bookings {
     invariant file.rows.size == done + 1 and file.rows[0] == header
@@ -146,7 +146,7 @@ pub fn bookings_file(schedule: Schedule, rooms: [Room], plan: Plan) -> Text {
       describes_booking(file.rows[at + 1], schedule.bookings[at], rooms, plan)
     }
 
-    file.add(booking_cells(booking, rooms, plan) + booking.event.details)
+    file.add(booking_cells(booking, rooms, plan) + booking.event.copied_cells)
   }
 
   file.into_text()

@@ -13,7 +13,7 @@ import ./wall_clock { Minutes, WallTime }
 
 pub type RoomTable {
   pub readonly rooms: List<Room>,
-  pub readonly detail_columns: List<Text>,
+  pub readonly copied_headings: List<Text>,
   ids: Map<Text, RoomId>,  // by the key of each room's name
 }
   // The index has each room under its name, and nothing else.
@@ -34,12 +34,12 @@ fn RoomTable.find(self, name: Str) -> RoomId? {
 
 // The headings of the columns that are only copied.
 pub fn RoomTable.columns_with_no_effect(self) -> List<Text> {
-  @detail_columns.filter(heading => unicode.name_key(heading) is not "setup" | "cleanup")
+  @copied_headings.filter(heading => unicode.name_key(heading) is not "setup" | "cleanup")
 }
 
 pub data Schedule {
   bookings: List<Booking>,
-  detail_columns: List<Text>,
+  copied_headings: List<Text>,
   skipped: Size?,  // how many more would have been on closed days, or none if no day is closed
 }
 
@@ -49,9 +49,9 @@ fn mistake(row: Row, message: Str) -> Mistake { Mistake { line: row.line, messag
 pub spec fn RoomTable.is_read_from(self, records: [List<Text>]) -> Bool {
   any file: Sheet {
     is_sheet_of(file, records, ["room", "blocks"], optional: [])
-      and are_from(@rooms, file.rows, file.detail_columns)
+      and are_from(@rooms, file.rows, file.copied_headings)
       and block_only_known_rooms(file.rows)
-      and @detail_columns == file.detail_columns
+      and @copied_headings == file.copied_headings
   }
 }
 
@@ -67,7 +67,7 @@ pub fn read_rooms(bytes: [u8]) -> RoomTable {
   file = sheet.parse(bytes, known: ["room", "blocks"], reserved: ["resources"], guarded: [
     "blocks", "setup", "cleanup",
   ])
-  room_table_of(file.rows, file.detail_columns)
+  room_table_of(file.rows, file.copied_headings)
 }
 
 // The row's list of blocked rooms has `name` somewhere between its semicolons.
@@ -80,20 +80,20 @@ spec fn is_spelling_of(part: Str, name: Str) -> Bool {
 }
 
 // The row has these minutes in the copied column called `name`. With no such column, it has 0.
-spec fn gives_minutes(row: Row, detail_columns: [Text], name: Str, minutes: Int) -> Bool {
-  at = detail_columns.find_where(heading => unicode.name_key(heading) == name)
+spec fn gives_minutes(row: Row, copied_headings: [Text], name: Str, minutes: Int) -> Bool {
+  at = copied_headings.find_where(heading => unicode.name_key(heading) == name)
     else return minutes == 0
-  row.details.get(at) is some(cell) and says_minutes(unicode.trim(cell), minutes, blank: 0)
+  row.copied_cells.get(at) is some(cell) and says_minutes(unicode.trim(cell), minutes, blank: 0)
 }
 
 // Each row is one room, in order, which has its row's minutes and blocks exactly the rooms that its
 // row names.
-spec fn are_from(rooms: [Room], rows: [Row], detail_columns: [Text]) -> Bool {
+spec fn are_from(rooms: [Room], rows: [Row], copied_headings: [Text]) -> Bool {
   rooms.size == rows.size and every at, room in rooms {
     rows[at].cells.first() == room.name
-      and rows[at].details == room.details
-      and gives_minutes(rows[at], detail_columns, "setup", room.setup)
-      and gives_minutes(rows[at], detail_columns, "cleanup", room.cleanup)
+      and rows[at].copied_cells == room.copied_cells
+      and gives_minutes(rows[at], copied_headings, "setup", room.setup)
+      and gives_minutes(rows[at], copied_headings, "cleanup", room.cleanup)
       and every other: RoomId {
         room.blocks.has(other)
           == (other < rooms.size and says_it_blocks(rows[at], rooms[other].name))
@@ -120,27 +120,27 @@ spec fn block_only_known_rooms(rows: [Row]) -> Bool {
   }
 }
 
-spec fn has_good_minutes(row: Row, detail_columns: [Text]) -> Bool {
-  (any setup: Minutes { gives_minutes(row, detail_columns, "setup", setup) })
-    and any cleanup: Minutes { gives_minutes(row, detail_columns, "cleanup", cleanup) }
+spec fn has_good_minutes(row: Row, copied_headings: [Text]) -> Bool {
+  (any setup: Minutes { gives_minutes(row, copied_headings, "setup", setup) })
+    and any cleanup: Minutes { gives_minutes(row, copied_headings, "cleanup", cleanup) }
 }
 
-fn room_table_of(rows: [Row], detail_columns: [Text]) -> RoomTable {
+fn room_table_of(rows: [Row], copied_headings: [Text]) -> RoomTable {
   proved require every row in rows {
-    row.cells.size == 2 and row.details.size == detail_columns.size
+    row.cells.size == 2 and row.copied_cells.size == copied_headings.size
   }
 
   claim if succeeds {
-    are_from(result.rooms, rows, detail_columns) and result.detail_columns == detail_columns
+    are_from(result.rooms, rows, copied_headings) and result.copied_headings == copied_headings
   }
 
   claim succeeds
     == (have_good_names(rows)
       and block_only_known_rooms(rows)
-      and every row in rows { has_good_minutes(row, detail_columns) })
+      and every row in rows { has_good_minutes(row, copied_headings) })
 
-  setup_column = detail_columns.find_where(heading => unicode.name_key(heading) == "setup")
-  cleanup_column = detail_columns.find_where(heading => unicode.name_key(heading) == "cleanup")
+  setup_column = copied_headings.find_where(heading => unicode.name_key(heading) == "setup")
+  cleanup_column = copied_headings.find_where(heading => unicode.name_key(heading) == "cleanup")
   var rooms = List<Room>(), mistakes = List<Mistake>()
 
   // A room can block one that's further down, so all of the names come first.
@@ -149,30 +149,30 @@ fn room_table_of(rows: [Row], detail_columns: [Text]) -> RoomTable {
     invariant rooms.size == done
     invariant every at, room in rooms {
       room.name == rows[at].cells[0]
-        and room.details == rows[at].details
+        and room.copied_cells == rows[at].copied_cells
         and are_looked_up(room.blocks, rows[at].cells[1], ids)
     }
 
     invariant if mistakes.is_empty() {
       every at, room in rooms {
-        gives_minutes(rows[at], detail_columns, "setup", room.setup)
-          and gives_minutes(rows[at], detail_columns, "cleanup", room.cleanup)
+        gives_minutes(rows[at], copied_headings, "setup", room.setup)
+          and gives_minutes(rows[at], copied_headings, "cleanup", room.cleanup)
       }
     }
 
     invariant mistakes.is_empty()
       == (have_good_names(rows) and every at in 0..done {
-        are_known(rows[at].cells[1], ids) and has_good_minutes(rows[at], detail_columns)
+        are_known(rows[at].cells[1], ids) and has_good_minutes(rows[at], copied_headings)
       })
 
     blocks = blocked_rooms(row, ids, edit mistakes)
     setup = room_minutes(row, "setup", setup_column, edit mistakes)
     cleanup = room_minutes(row, "cleanup", cleanup_column, edit mistakes)
-    rooms.push(Room { name: row.cells[0], blocks, setup, cleanup, details: row.details })
+    rooms.push(Room { name: row.cells[0], blocks, setup, cleanup, copied_cells: row.copied_cells })
   }
 
   sheet.refuse_if_any(mistakes)
-  RoomTable { rooms, ids, detail_columns }
+  RoomTable { rooms, ids, copied_headings }
 }
 
 fn number_rooms(rows: [Row], edit mistakes: List<Mistake>) -> Map<Text, RoomId> {
@@ -252,10 +252,10 @@ fn blocked_rooms(row: Row, ids: Map<Text, RoomId>, edit mistakes: List<Mistake>)
   blocks
 }
 
-// `column` is a position among the row's details, if the table has that column at all.
+// `column` is a position among the row's copied cells, if the table has that column at all.
 fn room_minutes(row: Row, name: Str, column: Size?, edit mistakes: List<Mistake>) -> Minutes {
   at = column else return 0
-  read_minutes(row, name, unicode.trim(row.details[at]), blank: 0) catch e {
+  read_minutes(row, name, unicode.trim(row.copied_cells[at]), blank: 0) catch e {
     mistakes.push(e)
     0  // The table will be refused.
   }
@@ -281,7 +281,7 @@ pub spec fn Schedule.is_read_from(
       } else {
         closed.is_empty()
       })
-      and @detail_columns == file.detail_columns
+      and @copied_headings == file.copied_headings
   }
 }
 
@@ -339,7 +339,7 @@ pub fn read_events(
 
   booked = book_all(file.rows, room_table, closed)
   skipped = if closed.is_empty() { none } else { booked.skipped }
-  Schedule { bookings: booked.bookings, detail_columns: file.detail_columns, skipped }
+  Schedule { bookings: booked.bookings, copied_headings: file.copied_headings, skipped }
 }
 
 // The cell is nothing but digits, which spell this number. An empty one stands for `blank`.
@@ -358,7 +358,7 @@ spec fn is_from(event: Event, row: Row, room_table: RoomTable) -> Bool {
     and wall_clock.parse(end) == event.advertised.end
     and says_minutes(setup, event.setup, blank: room_table.rooms[event.room].setup)
     and says_minutes(cleanup, event.cleanup, blank: room_table.rooms[event.room].cleanup)
-    and event.details == row.details
+    and event.copied_cells == row.copied_cells
     and not event.is_repeated
 }
 
@@ -625,7 +625,7 @@ fn read_event(row: Row, position: Size, room_table: RoomTable) -> Event {
     advertised: Span { start, end },
     setup: read_minutes(row, "setup", setup_cell, blank: room_table.rooms[room].setup),
     cleanup: read_minutes(row, "cleanup", cleanup_cell, blank: room_table.rooms[room].cleanup),
-    details: row.details,
+    copied_cells: row.copied_cells,
     row: position,
   }
 }

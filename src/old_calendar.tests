@@ -102,12 +102,12 @@ test "a series is booked on each date, with all that its row says" {
     advertised: Span { start: -30, end: 3600 },
     setup: 30,
     cleanup: 5,
-    details: [" Ann "],
+    copied_cells: [" Ann "],
     is_repeated: true,
   }
 
   second = Event { ..first, id: "S@1970-01-07", advertised: Span { start: 604_770, end: 608_400 } }
-  expect schedule.detail_columns == ["note"]
+  expect schedule.copied_headings == ["note"]
   expect schedule.bookings.map(booking => booking.event) == [first, second]
 }
 

@@ -27,7 +27,7 @@ pub fn write<E>(
   add(line("Bookings: {bookings.size}"))
   if schedule.skipped is some(count) { add(line("Skipped on closed days: {count}")) }
   add(no_effect_line("Room", room_table.columns_with_no_effect()))
-  add(no_effect_line("Event", schedule.detail_columns))
+  add(no_effect_line("Event", schedule.copied_headings))
 
   add("\nOne-way restrictions, which the new system won't enforce: {converted.one_way.size}\n")
   for restriction in converted.one_way {

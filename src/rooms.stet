@@ -6,10 +6,10 @@ pub type RoomId = Size
 
 pub data Room {
   name: Text,
-  blocks: Set<RoomId>,       // the rooms that can't be booked while this one is in use
-  setup: Minutes = 0,        // for an event that gives none of its own
-  cleanup: Minutes = 0,      // the same
-  details: List<Text> = [],  // its cells apart from `room` and `blocks`, to be carried across
+  blocks: Set<RoomId>,            // the rooms that can't be booked while this one is in use
+  setup: Minutes = 0,             // for an event that gives none of its own
+  cleanup: Minutes = 0,           // the same
+  copied_cells: List<Text> = [],  // its cells apart from `room` and `blocks`, for the output
 }
 
 // `blocker` blocks `blocked`, and `blocked` doesn't block it back.

@@ -14,14 +14,14 @@ pub data Mistakes { list: List<Mistake> }
 
 pub data Row {
   line: Size,
-  cells: List<Text>,    // one for each known column, in that order, without spaces at either end
-  details: List<Text>,  // one for each other column, as it was written
+  cells: List<Text>,  // one for each known column, in that order, without spaces at either end
+  copied_cells: List<Text>,  // one for each other column, as it was written
 }
 
-pub data Sheet { detail_columns: List<Text>, rows: List<Row> }
+pub data Sheet { copied_headings: List<Text>, rows: List<Row> }
 
 // Where each column is in the file. An optional one that's missing is nowhere.
-data Layout { known: List<Size?>, details: List<Size>, unnamed: List<Size> }
+data Layout { known: List<Size?>, copied: List<Size>, unnamed: List<Size> }
 
 pub fn refuse_if_any(mistakes: [Mistake]) {
   claim fails == not mistakes.is_empty()
@@ -47,9 +47,9 @@ spec fn is_copied(heading: Str, known: [Str]) -> Bool {
   unicode.name_key(heading) != "" and not known.has(unicode.name_key(heading))
 }
 
-spec fn are_copies(details: [Text], cells: [Text], header: [Text], known: [Str]) -> Bool {
+spec fn are_copies(copies: [Text], cells: [Text], header: [Text], known: [Str]) -> Bool {
   columns = copied_columns(header, known)
-  details.size == columns.size and every at, column in columns { cells.get(column) == details[at] }
+  copies.size == columns.size and every at, column in columns { cells.get(column) == copies[at] }
 }
 
 spec fn has_column(header: [Text], name: Str) -> Bool {
@@ -61,7 +61,7 @@ spec fn has_column(header: [Text], name: Str) -> Bool {
 spec fn is_row_of(row: Row, cells: [Text], header: [Text], known: [Str]) -> Bool {
   cells.size == header.size
     and row.cells.size == known.size
-    and are_copies(row.details, cells, header, known)
+    and are_copies(row.copied_cells, cells, header, known)
     and (every at, name in known { has_column(header, name) or row.cells[at] == "" })
     and every column, heading in header {
       name = unicode.name_key(heading)
@@ -81,7 +81,7 @@ pub spec fn is_sheet_of(
 ) -> Bool {
   records.first() is some(header)
     and (every name in known { has_column(header, name) or optional.has(name) })
-    and are_copies(sheet.detail_columns, header, header, known)
+    and are_copies(sheet.copied_headings, header, header, known)
     and sheet.rows.size == records.size - 1
     and every at, row in sheet.rows { is_row_of(row, records[at + 1], header, known) }
 }
@@ -156,13 +156,13 @@ pub fn parse(
       rows.push(Row {
         line,
         cells: layout.known.map(place => place.map(at => copy unicode.trim(cells[at])) else ""),
-        details: layout.details.map(at => cells[at]),
+        copied_cells: layout.copied.map(at => cells[at]),
       })
     }
   }
 
   refuse_if_any(mistakes)
-  Sheet { detail_columns: layout.details.map(at => header[at]), rows }
+  Sheet { copied_headings: layout.copied.map(at => header[at]), rows }
 }
 
 fn is_blank(cell: Str) -> Bool { unicode.trim(cell).is_empty() }
@@ -223,7 +223,7 @@ fn filled_rows(
 }
 
 spec fn is_layout_of(layout: Layout, header: [Text], known: [Str], optional: [Str]) -> Bool {
-  layout.details.map(at => Int(at)) == copied_columns(header, known)
+  layout.copied.map(at => Int(at)) == copied_columns(header, known)
     and layout.known.size == known.size
     and (every at, place in layout.known {
       if place is some(column) { column < header.size } else { optional.has(known[at]) }
@@ -246,7 +246,7 @@ fn find_columns(
   proved require not optional.has("")
   claim if succeeds { is_layout_of(result, header, known, optional) }
 
-  var layout = Layout { known: [], details: [], unnamed: [] }
+  var layout = Layout { known: [], copied: [], unnamed: [] }
   var positions = Map<Text, Size>(), mistakes = List<Mistake>()
 
   // A stray quote can take rows into the header, which then doesn't show how wide a row is.
@@ -260,7 +260,7 @@ fn find_columns(
     }
 
     invariant if mistakes.is_empty() {
-      layout.details.map(column => Int(column))
+      layout.copied.map(column => Int(column))
         == range_list(0, at).filter(column => is_copied(header[column], known))
     }
 
@@ -289,7 +289,7 @@ fn find_columns(
       })
     } else {
       positions[name] = at
-      if not known.has(name) { layout.details.push(at) }
+      if not known.has(name) { layout.copied.push(at) }
     }
   }
 

@@ -6,18 +6,18 @@ fn mistakes_in(bytes: [u8]) -> List<Text> {
 test "a spreadsheet's export is read, whatever the order and case of its columns" {
   text = "\u{feff}Note, B ,A,\r\n,,,\r\n\" two\nlines\", 2\u{a0},1,\r\n\r\n,4,3,"
   expect parse(text, ["a", "b"], []) == Sheet {
-    detail_columns: ["Note"],
+    copied_headings: ["Note"],
     rows: [
-      Row { line: 3, cells: ["1", "2"], details: [" two\nlines"] },
-      Row { line: 6, cells: ["3", "4"], details: [""] },
+      Row { line: 3, cells: ["1", "2"], copied_cells: [" two\nlines"] },
+      Row { line: 6, cells: ["3", "4"], copied_cells: [""] },
     ],
   }
 }
 
 test "an optional column isn't copied, and is blank if it's missing" {
   expect parse(" C ,note,a\n 3 , x ,1\n", ["a", "b", "c"], [], optional: ["b", "c"]) == Sheet {
-    detail_columns: ["note"],
-    rows: [Row { line: 2, cells: ["1", "", "3"], details: [" x "] }],
+    copied_headings: ["note"],
+    rows: [Row { line: 2, cells: ["1", "", "3"], copied_cells: [" x "] }],
   }
 
   expect parse("b\n", ["a", "b"], [], optional: ["b"]) fails Mistakes { list: [_] }

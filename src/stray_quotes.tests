@@ -241,7 +241,7 @@ test "an event's note may have any number of commas, and a room's only until it 
       note = "Bring{sentence[..before].join(",")}\nand {sentence[..after].join(",")}"
       room_file = "room,blocks,note\nHall,,\"{note}\"\n"
       if after <= 2 {
-        expect read_rooms(room_file).rooms.map(room => room.details) == [[note]]
+        expect read_rooms(room_file).rooms.map(room => room.copied_cells) == [[note]]
       } else {
         expect stray_quote_lines(room_file) == [2]
       }
@@ -251,7 +251,7 @@ test "an event's note may have any number of commas, and a room's only until it 
           + "1,\"{note}.\",Hall,2027-03-04 10:00,2027-03-04 11:00,,,\"{note}\"\n",
         room_table,
       )
-      expect schedule.bookings.map(booking => booking.event.details) == [[note]]
+      expect schedule.bookings.map(booking => booking.event.copied_cells) == [[note]]
     }
   }
 }
@@ -265,7 +265,7 @@ fn stray_quote_lines(room_file: Str, event_file: Str = event_header) -> List<Siz
 }
 
 test "a heading may have a line break or a comma, but not both" {
-  expect read_rooms("room,blocks,\"Seats\n(most)\",\"a, b\"\n").detail_columns
+  expect read_rooms("room,blocks,\"Seats\n(most)\",\"a, b\"\n").copied_headings
     == ["Seats\n(most)", "a, b"]
   expect stray_quote_lines("\nroom,blocks,\"Seats,\nat most\"\n{each("", "Hall,,9\n")}") == [2]
   expect stray_quote_lines(typed_rooms, "{event_headings},\"a\r\nb,\",\"c,\nd\"\n") == [1]
