@@ -9,11 +9,11 @@ import time { DayNumber }
 import ./bookings { Booking }
 import ./closed_days
 import ./conversion { Conversion }
+import ./mistakes { Mistakes }
 import ./new_system
 import ./old_calendar { RoomTable, Schedule }
 import ./report
 import ./rooms { Room }
-import ./sheet { Mistakes }
 
 const program = "room-conflicts"
 

@@ -6,9 +6,11 @@ import time { DayNumber }
 import unicode
 import ./bookings { Booking, Event, Span, dated_id, dates_have_own_ids }
 import ./closed_days { ClosedDays }
+import ./mistakes { Mistake, refuse_if_any }
 import ./rooms { Room, RoomId }
 import ./event_dates { Booked, are_by_row_and_date }
-import ./sheet { Mistake, Row, Sheet, are_single_rows, is_sheet_of, records_in }
+import ./sheet { Row, Sheet, is_sheet_of, records_in }
+import ./stray_quotes { are_single_rows }
 import ./wall_clock { Minutes, WallTime }
 
 pub type RoomTable {
@@ -171,7 +173,7 @@ fn room_table_of(rows: [Row], copied_headings: [Text]) -> RoomTable {
     rooms.push(Room { name: row.cells[0], blocks, setup, cleanup, copied_cells: row.copied_cells })
   }
 
-  sheet.refuse_if_any(mistakes)
+  refuse_if_any(mistakes)
   RoomTable { rooms, ids, copied_headings }
 }
 
@@ -527,7 +529,7 @@ fn book_all(rows: [Row], room_table: RoomTable, closed: ClosedDays) -> Booked {
     ids_repeat_as_rows_say(booked, rows, room_table, closed)
   }
 
-  sheet.refuse_if_any(mistakes + repeated_booking_ids(booked, rows))
+  refuse_if_any(mistakes + repeated_booking_ids(booked, rows))
   Booked { bookings: booked, skipped }
 }
 

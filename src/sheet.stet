@@ -1,16 +1,8 @@
 // Reads a CSV file that people keep by hand, and collects the mistakes in it.
 import csv
 import unicode
-import ./stray_quotes { RowShape, can_be_cut, could_be_two_rows }
-
-const stray_quote =
-  "a quoted cell runs over what looks like another row; check for a stray quote or a ditto mark"
-    + "; if the cell is meant, take out its line breaks"
-
-pub data Mistake { line: Size, message: Text }
-
-// All that was found wrong with one file, in order of line.
-pub data Mistakes { list: List<Mistake> }
+import ./mistakes { Mistake, Mistakes, refuse_if_any }
+import ./stray_quotes { are_single_rows, is_run_together }
 
 pub data Row {
   line: Size,
@@ -22,14 +14,6 @@ pub data Sheet { copied_headings: List<Text>, rows: List<Row> }
 
 // Where each column is in the file. An optional one that's missing is nowhere.
 data Layout { known: List<Size?>, copied: List<Size>, unnamed: List<Size> }
-
-pub fn refuse_if_any(mistakes: [Mistake]) {
-  claim fails == not mistakes.is_empty()
-
-  if not mistakes.is_empty() {
-    fail Mistakes { list: mistakes.sorted_by(each => each.line) }
-  }
-}
 
 fn one_mistake(line: Size, message: Str) -> Mistakes {
   Mistakes { list: [Mistake { line, message }] }
@@ -86,17 +70,6 @@ pub spec fn is_sheet_of(
     and every at, row in sheet.rows { is_row_of(row, records[at + 1], header, known) }
 }
 
-spec fn is_run_together(cells: [Text], header: [Text], has_dates: Bool) -> Bool {
-  commas = Size.of(header.size - 1) else return false
-  cells.any(cell => cell.has('\n'))
-    and can_be_cut(cells.join(","), RowShape { commas, has_date: has_dates })
-}
-
-// None of the records after the header could be two rows.
-pub spec fn are_single_rows(records: [List<Text>], has_dates: Bool) -> Bool {
-  every at in 1..records.size { not is_run_together(records[at], records[0], has_dates) }
-}
-
 // What the CSV library finds in a file, apart from its blank rows. Only claims call this.
 pub fn records_in(bytes: [u8]) -> List<List<Text>>? {
   records = csv.rows(try bytes.utf8(), ',') catch _ { return none }
@@ -125,10 +98,16 @@ pub fn parse(
   }
 
   var mistakes = List<Mistake>()
-  lines = filled_rows(decode(bytes), has_dates, edit mistakes)
+  lines = read_checked_records(decode(bytes), has_dates, edit mistakes)
   prove records_in(bytes) == lines.map(row => row.1)
   (header_line, header) = lines.first() else fail one_mistake(1, "the file has no header row")
-  layout = find_columns(header_line, header, known, reserved, guarded, optional)
+
+  // Mistakes in the header are listed alone, since it says how to read the rows.
+  var header_mistakes = List<Mistake>()
+  stray_quotes.check_header(header_line, header, edit header_mistakes)
+  layout =
+    find_columns(header_line, header, known, reserved, guarded, optional, edit header_mistakes)
+  refuse_if_any(header_mistakes)
 
   // The layout shows where each known heading is, which spares the prover a long search.
   prove every at, name in known {
@@ -174,9 +153,9 @@ fn decode(bytes: [u8]) -> Str {
   fail one_mistake(at + 1, "the text isn't UTF-8; save the file as \"CSV UTF-8\"")
 }
 
-// Returns each row that has anything in it, with the line that it starts on. Adds a mistake for
-// each row under the header that could be two.
-fn filled_rows(
+// Returns each record that isn't blank, with the line that it starts on, and checks those under the
+// header for stray quotes. That's done as they're read, since blank ones have to be checked too.
+fn read_checked_records(
   text: Str,
   has_dates: Bool,
   edit mistakes: List<Mistake>,
@@ -209,12 +188,8 @@ fn filled_rows(
       return rows
     }
 
-    // Joining the cells gives the row's commas, line breaks and dates as they were typed.
-    if rows.first() is some((_, header)) and reader.row.any(cell => cell.has('\n')) {
-      shape = RowShape { commas: header.size - 1, has_date: has_dates }
-      if could_be_two_rows(reader.row.join(","), shape) {
-        mistakes.push(Mistake { line: reader.line, message: stray_quote })
-      }
+    if rows.first() is some((_, header)) {
+      stray_quotes.check_row(reader.line, reader.row, header, has_dates, edit mistakes)
     }
 
     spec seen += [reader.row]
@@ -242,18 +217,13 @@ fn find_columns(
   reserved: [Str],
   guarded: [Str],
   optional: [Str],
+  edit mistakes: List<Mistake>,
 ) -> Layout {
   proved require not optional.has("")
-  claim if succeeds { is_layout_of(result, header, known, optional) }
+  claim if mistakes.is_empty() { is_layout_of(result, header, known, optional) }
 
   var layout = Layout { known: [], copied: [], unnamed: [] }
-  var positions = Map<Text, Size>(), mistakes = List<Mistake>()
-
-  // A stray quote can take rows into the header, which then doesn't show how wide a row is.
-  if header.any(heading => heading.has('\n') and heading.has(',')) {
-    mistakes.push(Mistake { line, message: stray_quote })
-  }
-
+  var positions = Map<Text, Size>()
   for at, heading in header {
     invariant every key, column in positions {
       column < at and unicode.name_key(header[column]) == key and key != ""
@@ -309,7 +279,6 @@ fn find_columns(
     }
   }
 
-  refuse_if_any(mistakes)
   layout
 }
 
