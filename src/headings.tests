@@ -5,7 +5,8 @@ import ./command {
   clean_run, event_header, event_headings, expect_run, hall_with_minutes, no_overlaps, refusal,
   talk_then_chess, with_files,
 }
-import ./old_calendar { read_events, read_rooms }
+import ./old_events { read_events }
+import ./old_rooms { read_rooms }
 
 test "rooms that are listed under `blocks 2` aren't silently left to clash" with scenarios {
   rooms = "room,blocks,blocks 2\nHall,East,West\nEast,Hall,\nWest,Stage,Hall\nStage,West,\n"

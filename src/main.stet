@@ -11,7 +11,8 @@ import ./closed_days
 import ./conversion { Conversion }
 import ./mistakes { Mistakes }
 import ./new_system
-import ./old_calendar { RoomTable, Schedule }
+import ./old_events { Schedule }
+import ./old_rooms { RoomTable }
 import ./report
 import ./rooms { Room }
 
@@ -19,10 +20,10 @@ const program = "room-conflicts"
 
 // Both files were accepted, and these are all of the rooms and bookings that were read from them.
 spec fn were_read(rooms: [Room], bookings: [Booking]) -> Bool {
-  any old_calendar.read_events(_, known, _) returned schedule {
+  any old_events.read_events(_, known, _) returned schedule {
     identical(known.rooms, rooms)
       and identical(schedule.bookings, bookings)
-      and any old_calendar.read_rooms(_) returned found { identical(found, known) }
+      and any old_rooms.read_rooms(_) returned found { identical(found, known) }
   }
 }
 
@@ -39,16 +40,16 @@ claim before conversion.convert(rooms, bookings) { were_read(rooms, bookings) }
 
 claim before report.write(room_table, schedule, converted, _) {
   was_made(converted, room_table.rooms, schedule.bookings)
-    and (any old_calendar.read_rooms(_) returned found { identical(found, room_table) })
-    and any old_calendar.read_events(_, _, _) returned found { identical(found, schedule) }
+    and (any old_rooms.read_rooms(_) returned found { identical(found, room_table) })
+    and any old_events.read_events(_, _, _) returned found { identical(found, schedule) }
 }
 
 // Nothing is written unless both files were accepted, and then it's all of what was read from them.
 claim never uses files except [io.read, save]
 
 claim before save(_, room_table, schedule, converted) {
-  (any old_calendar.read_rooms(_) returned found { identical(found, room_table) })
-    and (any old_calendar.read_events(_, known, _) returned found {
+  (any old_rooms.read_rooms(_) returned found { identical(found, room_table) })
+    and (any old_events.read_events(_, known, _) returned found {
       identical(known, room_table) and identical(found, schedule)
     })
     and was_made(converted, room_table.rooms, schedule.bookings)
@@ -148,7 +149,7 @@ fn run(options: Options) -> Outcome {
   }
 
   // The events are read with just the closed days that the command line lists.
-  claim before old_calendar.read_events(_, _, given) {
+  claim before old_events.read_events(_, _, given) {
     every day: DayNumber {
       given.include(day) == closed_days.is_listed(day, options.closed)
     }
@@ -161,8 +162,8 @@ fn run(options: Options) -> Outcome {
     }
   }
 
-  room_table = load(options.rooms, bytes => old_calendar.read_rooms(bytes))
-  schedule = load(options.events, bytes => old_calendar.read_events(bytes, room_table, closed))
+  room_table = load(options.rooms, bytes => old_rooms.read_rooms(bytes))
+  schedule = load(options.events, bytes => old_events.read_events(bytes, room_table, closed))
   converted = conversion.convert(room_table.rooms, schedule.bookings)
   if options.out is some(folder) { save(folder, room_table, schedule, converted) }
 

@@ -3,6 +3,8 @@
 
 pub data Mistake { line: Size, message: Text }
 
+pub fn Mistake.new(line: Size, take message: Text) -> Mistake { Mistake { line, message } }
+
 // All that was found wrong with one file, in order of line.
 pub data Mistakes { list: List<Mistake> }
 

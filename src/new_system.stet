@@ -1,7 +1,8 @@
 // Writes the CSV files that the new system imports.
 import ./bookings { Booking }
 import ./csv_file { Contents, CsvFile, is_csv_of }
-import ./old_calendar { RoomTable, Schedule }
+import ./old_events { Schedule }
+import ./old_rooms { RoomTable }
 import ./resources { Plan, ResourceId, have_in_common }
 import ./rooms { Room, RoomId }
 import ./wall_clock { WallTime }

@@ -3,7 +3,8 @@ import printf
 import ./bookings { Booking, Span }
 import ./clashes { Finding, Kind }
 import ./conversion { Conversion }
-import ./old_calendar { RoomTable, Schedule }
+import ./old_events { Schedule }
+import ./old_rooms { RoomTable }
 import ./rooms { Room }
 import ./wall_clock
 

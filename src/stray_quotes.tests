@@ -4,7 +4,8 @@ import random
 import server/scenarios { CommandResult }
 import ./command { clean_run, event_header, event_headings, expect_run, refusal }
 import ./mistakes { Mistakes }
-import ./old_calendar { read_events, read_rooms }
+import ./old_events { read_events }
+import ./old_rooms { read_rooms }
 
 // `place` is a file and a line, as in `rooms:3`.
 fn stray_quote_at(place: Str) -> CommandResult {

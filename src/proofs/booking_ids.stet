@@ -1,5 +1,5 @@
 // Why the events are refused exactly when two bookings would have one id.
-part of old_calendar
+part of old_events
 
 spec fn is_named_by(event: Event, row: Row, closed: ClosedDays) -> Bool {
   calls_for(row, event.day(), closed)

@@ -1,266 +1,21 @@
-// Reads the old calendar's two files. A file with any mistake is refused whole, since a skipped
-// row would be a lost conflict or a lost event.
+// Reads the old calendar's file of events, and books them all.
 part proofs/booking_ids
 
 import time { DayNumber }
-import unicode
 import ./bookings { Booking, Event, Span, dated_id, dates_have_own_ids }
 import ./closed_days { ClosedDays }
+import ./minutes { read_minutes, says_minutes }
 import ./mistakes { Mistake, refuse_if_any }
-import ./rooms { Room, RoomId }
+import ./old_rooms { RoomTable }
 import ./event_dates { Booked, are_by_row_and_date }
 import ./sheet { Row, Sheet, is_sheet_of, records_in }
 import ./stray_quotes { are_single_rows }
-import ./wall_clock { Minutes, WallTime }
-
-pub type RoomTable {
-  pub readonly rooms: List<Room>,
-  pub readonly copied_headings: List<Text>,
-  ids: Map<Text, RoomId>,  // by the key of each room's name
-}
-  // The index has each room under its name, and nothing else.
-  claim every id, room in @rooms { @ids.get(unicode.name_key(room.name)) == id }
-  claim every key, id in @ids {
-    id < @rooms.size and unicode.name_key(@rooms[id].name) == key
-  }
-
-spec fn is_same_name(a: Str, b: Str) -> Bool { unicode.name_key(a) == unicode.name_key(b) }
-
-fn RoomTable.find(self, name: Str) -> RoomId? {
-  claim every id: RoomId {
-    (result == id) == (id < @rooms.size and is_same_name(@rooms[id].name, name))
-  }
-
-  @ids.get(unicode.name_key(name))
-}
-
-// The headings of the columns that are only copied.
-pub fn RoomTable.columns_with_no_effect(self) -> List<Text> {
-  @copied_headings.filter(heading => unicode.name_key(heading) is not "setup" | "cleanup")
-}
+import ./wall_clock { WallTime }
 
 pub data Schedule {
   bookings: List<Booking>,
   copied_headings: List<Text>,
   skipped: Size?,  // how many more would have been on closed days, or none if no day is closed
-}
-
-fn mistake(row: Row, message: Str) -> Mistake { Mistake { line: row.line, message } }
-
-// The table has all that the file's records say, and nothing else.
-pub spec fn RoomTable.is_read_from(self, records: [List<Text>]) -> Bool {
-  any file: Sheet {
-    is_sheet_of(file, records, ["room", "blocks"], optional: [])
-      and are_from(@rooms, file.rows, file.copied_headings)
-      and block_only_known_rooms(file.rows)
-      and @copied_headings == file.copied_headings
-  }
-}
-
-pub fn read_rooms(bytes: [u8]) -> RoomTable {
-  claim if succeeds {
-    records_in(bytes) is some(records) and result.is_read_from(records)
-  }
-
-  claim if succeeds {
-    records_in(bytes) is some(records) and are_single_rows(records, has_dates: false)
-  }
-
-  file = sheet.parse(bytes, known: ["room", "blocks"], reserved: ["resources"], guarded: [
-    "blocks", "setup", "cleanup",
-  ])
-  room_table_of(file.rows, file.copied_headings)
-}
-
-// The row's list of blocked rooms has `name` somewhere between its semicolons.
-spec fn says_it_blocks(row: Row, name: Str) -> Bool {
-  row.cells is [_, blocks] and any part in blocks.split(';').list() { is_spelling_of(part, name) }
-}
-
-spec fn is_spelling_of(part: Str, name: Str) -> Bool {
-  unicode.trim(part) != "" and is_same_name(unicode.trim(part), name)
-}
-
-// The row has these minutes in the copied column called `name`. With no such column, it has 0.
-spec fn gives_minutes(row: Row, copied_headings: [Text], name: Str, minutes: Int) -> Bool {
-  at = copied_headings.find_where(heading => unicode.name_key(heading) == name)
-    else return minutes == 0
-  row.copied_cells.get(at) is some(cell) and says_minutes(unicode.trim(cell), minutes, blank: 0)
-}
-
-// Each row is one room, in order, which has its row's minutes and blocks exactly the rooms that its
-// row names.
-spec fn are_from(rooms: [Room], rows: [Row], copied_headings: [Text]) -> Bool {
-  rooms.size == rows.size and every at, room in rooms {
-    rows[at].cells.first() == room.name
-      and rows[at].copied_cells == room.copied_cells
-      and gives_minutes(rows[at], copied_headings, "setup", room.setup)
-      and gives_minutes(rows[at], copied_headings, "cleanup", room.cleanup)
-      and every other: RoomId {
-        room.blocks.has(other)
-          == (other < rooms.size and says_it_blocks(rows[at], rooms[other].name))
-      }
-  }
-}
-
-// Each room has a name of its own, which a list of blocked rooms could spell.
-spec fn have_good_names(rows: [Row]) -> Bool {
-  every at, row in rows {
-    row.cells is [name, _] and name != "" and not name.has(';') and every earlier in 0..at {
-      rows[earlier].cells is [other, _] and not is_same_name(other, name)
-    }
-  }
-}
-
-// Every room that's said to be blocked has a row of its own.
-spec fn block_only_known_rooms(rows: [Row]) -> Bool {
-  every row in rows {
-    row.cells is [_, blocks] and every part in blocks.split(';').list() {
-      unicode.trim(part) == ""
-        or any other in rows { other.cells is [name, _] and is_spelling_of(part, name) }
-    }
-  }
-}
-
-spec fn has_good_minutes(row: Row, copied_headings: [Text]) -> Bool {
-  (any setup: Minutes { gives_minutes(row, copied_headings, "setup", setup) })
-    and any cleanup: Minutes { gives_minutes(row, copied_headings, "cleanup", cleanup) }
-}
-
-fn room_table_of(rows: [Row], copied_headings: [Text]) -> RoomTable {
-  proved require every row in rows {
-    row.cells.size == 2 and row.copied_cells.size == copied_headings.size
-  }
-
-  claim if succeeds {
-    are_from(result.rooms, rows, copied_headings) and result.copied_headings == copied_headings
-  }
-
-  claim succeeds
-    == (have_good_names(rows)
-      and block_only_known_rooms(rows)
-      and every row in rows { has_good_minutes(row, copied_headings) })
-
-  setup_column = copied_headings.find_where(heading => unicode.name_key(heading) == "setup")
-  cleanup_column = copied_headings.find_where(heading => unicode.name_key(heading) == "cleanup")
-  var rooms = List<Room>(), mistakes = List<Mistake>()
-
-  // A room can block one that's further down, so all of the names come first.
-  ids = number_rooms(rows, edit mistakes)
-  for done, row in rows {
-    invariant rooms.size == done
-    invariant every at, room in rooms {
-      room.name == rows[at].cells[0]
-        and room.copied_cells == rows[at].copied_cells
-        and are_looked_up(room.blocks, rows[at].cells[1], ids)
-    }
-
-    invariant if mistakes.is_empty() {
-      every at, room in rooms {
-        gives_minutes(rows[at], copied_headings, "setup", room.setup)
-          and gives_minutes(rows[at], copied_headings, "cleanup", room.cleanup)
-      }
-    }
-
-    invariant mistakes.is_empty()
-      == (have_good_names(rows) and every at in 0..done {
-        are_known(rows[at].cells[1], ids) and has_good_minutes(rows[at], copied_headings)
-      })
-
-    blocks = blocked_rooms(row, ids, edit mistakes)
-    setup = room_minutes(row, "setup", setup_column, edit mistakes)
-    cleanup = room_minutes(row, "cleanup", cleanup_column, edit mistakes)
-    rooms.push(Room { name: row.cells[0], blocks, setup, cleanup, copied_cells: row.copied_cells })
-  }
-
-  refuse_if_any(mistakes)
-  RoomTable { rooms, ids, copied_headings }
-}
-
-fn number_rooms(rows: [Row], edit mistakes: List<Mistake>) -> Map<Text, RoomId> {
-  proved require every row in rows { row.cells.size == 2 }
-  claim mistakes.is_empty() == (old mistakes.is_empty() and have_good_names(rows))
-  claim every key, id in result {
-    id < rows.size and unicode.name_key(rows[id].cells[0]) == key
-  }
-
-  claim if mistakes.is_empty() {
-    every id, row in rows { result.get(unicode.name_key(row.cells[0])) == id }
-  }
-
-  var ids = Map<Text, RoomId>()
-  for id, row in rows {
-    invariant every key, at in ids { at < id and unicode.name_key(rows[at].cells[0]) == key }
-    invariant if mistakes.is_empty() {
-      every at in 0..id { ids.get(unicode.name_key(rows[at].cells[0])) == at }
-    }
-
-    name = row.cells[0]
-    key = unicode.name_key(name)
-    if name.is_empty() {
-      mistakes.push(mistake(row, "the room has no name"))
-    } else if name.has(';') {
-      mistakes.push(mistake(row, "\"{name}\" has a semicolon, which is for separating names"))
-    } else if ids.get(key) is some(earlier) {
-      mistakes.push(mistake(row, "\"{name}\" is already on line {rows[earlier].line}"))
-    } else {
-      ids[key] = id
-    }
-  }
-
-  ids
-}
-
-// These four speak of a list of blocked rooms in terms of the index, for the proof above.
-spec fn is_key_of(part: Str, id: RoomId, ids: Map<Text, RoomId>) -> Bool {
-  unicode.trim(part) != "" and ids.get(unicode.name_key(unicode.trim(part))) == id
-}
-
-spec fn are_looked_up(blocks: Set<RoomId>, cell: Str, ids: Map<Text, RoomId>) -> Bool {
-  every id: RoomId {
-    blocks.has(id) == any part in cell.split(';').list() { is_key_of(part, id, ids) }
-  }
-}
-
-spec fn is_known(part: Str, ids: Map<Text, RoomId>) -> Bool {
-  unicode.trim(part) == "" or ids.has(unicode.name_key(unicode.trim(part)))
-}
-
-spec fn are_known(cell: Str, ids: Map<Text, RoomId>) -> Bool {
-  every part in cell.split(';').list() { is_known(part, ids) }
-}
-
-fn blocked_rooms(row: Row, ids: Map<Text, RoomId>, edit mistakes: List<Mistake>) -> Set<RoomId> {
-  proved require row.cells.size == 2
-  claim are_looked_up(result, row.cells[1], ids)
-  claim mistakes.is_empty() == (old mistakes.is_empty() and are_known(row.cells[1], ids))
-
-  parts = row.cells[1].split(';').list()
-  var blocks = Set<RoomId>()
-  for done, part in parts {
-    invariant every id: RoomId {
-      blocks.has(id) == any at in 0..done { is_key_of(parts[at], id, ids) }
-    }
-
-    name = unicode.trim(part)
-    if name.is_empty() { continue }
-    if ids.get(unicode.name_key(name)) is some(id) {
-      blocks.add(id)
-    } else {
-      mistakes.push(mistake(row, "it blocks \"{name}\", which has no row of its own"))
-    }
-  }
-
-  blocks
-}
-
-// `column` is a position among the row's copied cells, if the table has that column at all.
-fn room_minutes(row: Row, name: Str, column: Size?, edit mistakes: List<Mistake>) -> Minutes {
-  at = column else return 0
-  read_minutes(row, name, unicode.trim(row.copied_cells[at]), blank: 0) catch e {
-    mistakes.push(e)
-    0  // The table will be refused.
-  }
 }
 
 // The schedule has the bookings of each of the file's records after the header, in order.
@@ -342,12 +97,6 @@ pub fn read_events(
   booked = book_all(file.rows, room_table, closed)
   skipped = if closed.is_empty() { none } else { booked.skipped }
   Schedule { bookings: booked.bookings, copied_headings: file.copied_headings, skipped }
-}
-
-// The cell is nothing but digits, which spell this number. An empty one stands for `blank`.
-spec fn says_minutes(cell: Str, minutes: Int, blank: Int) -> Bool {
-  if cell == "" { return minutes == blank }
-  cell.bytes.all(byte => '0' <= byte <= '9') and minutes == value_of_digits(cell, 10)
 }
 
 // Every part of the event is what its row says, and minutes that it leaves blank are its room's.
@@ -547,7 +296,7 @@ fn repeated_ids(rows: [Row]) -> List<Mistake> {
 
     id = row.cells[0]
     if first_lines.get(id) is some(line) {
-      mistakes.push(mistake(row, "the id \"{id}\" is already on line {line}"))
+      mistakes.push(Mistake(row.line, "the id \"{id}\" is already on line {line}"))
     } else if not id.is_empty() {
       first_lines[id] = row.line
     }
@@ -580,7 +329,9 @@ fn repeated_booking_ids(booked: [Booking], rows: [Row]) -> List<Mistake> {
     row = rows[booking.event.row]
     earlier = rows[first_rows.get_or_insert(id, booking.event.row)]
     if earlier.cells[0] != row.cells[0] {
-      mistakes.push(mistake(row, "a booking on line {earlier.line} already has the id \"{id}\""))
+      mistakes.push(
+        Mistake(row.line, "a booking on line {earlier.line} already has the id \"{id}\"")
+      )
     }
   }
 
@@ -604,7 +355,7 @@ fn book(row: Row, position: Size, room_table: RoomTable, closed: ClosedDays) -> 
   event = read_event(row, position, room_table)
   [.., repeat, until, exceptions] = row.cells else panic("a row has a cell for each known column")
   event_dates.DateRule { repeat, until, exceptions }.book(event, closed) catch e {
-    fail mistake(row, e.message)
+    fail Mistake(row.line, e.message)
   }
 }
 
@@ -614,34 +365,30 @@ fn read_event(row: Row, position: Size, room_table: RoomTable) -> Event {
 
   [id, title, room_name, start_cell, end_cell, setup_cell, cleanup_cell, _, _, _] =
     row.cells else panic("a row has a cell for each known column")
-  if id.is_empty() { fail mistake(row, "the event has no id") }
+  if id.is_empty() { fail Mistake(row.line, "the event has no id") }
   room = room_table.find(room_name)
-    else fail mistake(row, "the room \"{room_name}\" isn't in the room table")
+    else fail Mistake(row.line, "the room \"{room_name}\" isn't in the room table")
   start = read_time(row, "start", start_cell)
   end = read_time(row, "end", end_cell)
-  if end <= start { fail mistake(row, "the event has to end after it starts") }
+  if end <= start {
+    fail Mistake(row.line, "the event has to end after it starts")
+  }
+
   Event {
     id,
     title,
     room,
     advertised: Span { start, end },
-    setup: read_minutes(row, "setup", setup_cell, blank: room_table.rooms[room].setup),
-    cleanup: read_minutes(row, "cleanup", cleanup_cell, blank: room_table.rooms[room].cleanup),
+    setup: read_minutes(row.line, "setup", setup_cell, blank: room_table.rooms[room].setup),
+    cleanup: read_minutes(row.line, "cleanup", cleanup_cell, blank: room_table.rooms[room].cleanup),
     copied_cells: row.copied_cells,
     row: position,
   }
 }
 
 fn read_time(row: Row, column: Str, cell: Str) -> WallTime {
-  wall_clock.parse(cell)
-    else fail mistake(row, "{column} \"{cell}\" isn't a date and time such as 2027-03-04 14:30")
-}
-
-fn read_minutes(row: Row, column: Str, cell: Str, blank: Minutes) -> Minutes {
-  if cell.is_empty() { return blank }
-  if cell.parse_digits(10) is some(number) and Minutes.of(number) is some(minutes) {
-    return minutes
-  }
-
-  fail mistake(row, "{column} \"{cell}\" isn't a number of minutes such as 15")
+  wall_clock.parse(cell) else fail Mistake(
+    row.line,
+    "{column} \"{cell}\" isn't a date and time such as 2027-03-04 14:30",
+  )
 }

@@ -1,4 +1,5 @@
 import ./command { event_header, series_header }
+import ./old_rooms { read_rooms }
 
 const three_rooms = "room,blocks\nHall,East; west ;;EAST\nEast,hall\nWest,\n"
 
@@ -8,23 +9,6 @@ fn mistakes_in(room_file: Str, event_rows: Str = "", headings: Str = event_heade
   }
 
   []
-}
-
-test "a room is found however its name is capitalized or spaced" {
-  expect read_rooms(three_rooms).rooms == [
-    Room { name: "Hall", blocks: Set.of([1, 2]) },
-    Room { name: "East", blocks: Set.of([0]) },
-    Room { name: "West", blocks: Set() },
-  ]
-}
-
-test "each mistake in the room table is named, in order" {
-  expect mistakes_in("room,blocks\nHall,Eest\nhall,\n,Hall\nA;B,\n") == [
-    `2: it blocks "Eest", which has no row of its own`,
-    `3: "hall" is already on line 2`,
-    "4: the room has no name",
-    `5: "A;B" has a semicolon, which is for separating names`,
-  ]
 }
 
 test "an event's cells go to the right fields, and a blank is 0 if its room gives none" {
@@ -67,15 +51,6 @@ test "each event with a mistake is named, in order" {
     `9: cleanup "0:30" isn't a number of minutes such as 15`,
     "10: setup or cleanup reaches outside the years 0000 to 9999",
     `11: cleanup "9223372036854775808" isn't a number of minutes such as 15`,
-  ]
-}
-
-test "a room's minutes have the same form as an event's" {
-  bad = each("-5", "+5", "0:30", "1.5", "1 5", "٣", "9223372036854775808")
-  expect mistakes_in("room,cleanup,blocks,setup\nHall,5,,{bad}\nEast,{bad},,{bad}\n") == [
-    "2: setup \"{bad}\" isn't a number of minutes such as 15",
-    "3: setup \"{bad}\" isn't a number of minutes such as 15",
-    "3: cleanup \"{bad}\" isn't a number of minutes such as 15",
   ]
 }
 
