@@ -1,3 +1,4 @@
+import ./bookings { Event, Span }
 import ./command { event_header, series_header }
 import ./old_rooms { read_rooms }
 

@@ -1,5 +1,5 @@
 // Why the events are refused exactly when two bookings would have one id.
-part of old_events
+part of unique_ids
 
 spec fn is_named_by(event: Event, row: Row, closed: ClosedDays) -> Bool {
   calls_for(row, event.day(), closed)
@@ -14,7 +14,7 @@ proof fn id_is_from_row(booking: Booking, row: Row, room_table: RoomTable, close
 }
 
 // Once the rows' ids differ, only bookings of different rows have to be compared.
-proof fn both_checks_are_enough(
+pub proof fn both_checks_are_enough(
   booked: [Booking],
   rows: [Row],
   room_table: RoomTable,
@@ -103,7 +103,7 @@ proof fn bookings_show_each_repeat(
   }
 }
 
-proof fn ids_repeat_as_rows_say(
+pub proof fn ids_repeat_as_rows_say(
   booked: [Booking],
   rows: [Row],
   room_table: RoomTable,

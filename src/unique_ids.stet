@@ -1,0 +1,115 @@
+// Checks that no id is used twice, since an import might keep only one booking for each.
+part proofs/unique_ids
+
+import time { DayNumber }
+import ./bookings { Booking, Event, dated_id, dates_have_own_ids }
+import ./closed_days { ClosedDays }
+import ./event_rows { are_booked_from, calls_for, date_rule_of, is_booked_from }
+import ./mistakes { Mistake }
+import ./old_rooms { RoomTable }
+import ./sheet { Row }
+
+pub spec fn have_distinct_ids(rows: [Row]) -> Bool {
+  every j in 0..rows.size {
+    every i in 0..j { rows[i].cells.first() != rows[j].cells.first() }
+  }
+}
+
+// No two of the rows would each have a booking with the same id.
+pub spec fn give_distinct_ids(rows: [Row], closed: ClosedDays) -> Bool {
+  every j in 0..rows.size {
+    every i in 0..j { have_no_id_in_common(rows[i], rows[j], closed) }
+  }
+}
+
+spec fn have_no_id_in_common(row: Row, other: Row, closed: ClosedDays) -> Bool {
+  opaque
+
+  every a: DayNumber {
+    every b: DayNumber {
+      if calls_for(row, a, closed) and calls_for(other, b, closed) {
+        id_on(row, a) != id_on(other, b)
+      }
+    }
+  }
+}
+
+spec fn id_on(row: Row, day: DayNumber) -> [u8] {
+  id = row.cells.first() else return []
+  if date_rule_of(row).repeat == "" { id.bytes } else { dated_id(id, day) }
+}
+
+pub spec fn have_own_ids(booked: [Booking]) -> Bool {
+  every at, booking in booked {
+    every earlier in 0..at { booked[earlier].event.id != booking.event.id }
+  }
+}
+
+// What `repeated_booking_ids` looks for isn't there.
+pub spec fn share_ids_only_as_rows_do(booked: [Booking], rows: [Row]) -> Bool {
+  (every booking in booked { not booking.event.is_repeated }) or every j in 0..booked.size {
+    every i in 0..j {
+      (a, b) = (booked[i].event, booked[j].event)
+      a.id != b.id
+        or (rows.get(a.row) is some(x)
+          and rows.get(b.row) is some(y)
+          and x.cells.first() == y.cells.first())
+    }
+  }
+}
+
+// An import might keep only one of two bookings that have the same id.
+pub fn repeated_ids(rows: [Row]) -> List<Mistake> {
+  claim if every row in rows { row.cells.first() != "" } {
+    result.is_empty() == have_distinct_ids(rows)
+  }
+
+  var first_lines = Map<Text, Size>(), mistakes = List<Mistake>()
+  for done, row in rows {
+    invariant every id: Text {
+      first_lines.has(id) == (id != "" and any at in 0..done { rows[at].cells.first() == id })
+    }
+
+    id = row.cells[0]
+    if first_lines.get(id) is some(line) {
+      mistakes.push(Mistake(row.line, "the id \"{id}\" is already on line {line}"))
+    } else if not id.is_empty() {
+      first_lines[id] = row.line
+    }
+  }
+
+  mistakes
+}
+
+// Rows with different ids can still give two bookings the same one, since a series adds `@` and a
+// date to its own. Rows that have the same id are left to `repeated_ids`, which names them once.
+pub fn repeated_booking_ids(booked: [Booking], rows: [Row]) -> List<Mistake> {
+  proved require every booking in booked { booking.event.row < rows.size }
+  claim result.is_empty() == share_ids_only_as_rows_do(booked, rows)
+
+  if not booked.any(booking => booking.event.is_repeated) { return [] }
+  var first_rows = Map<Text, Size>(), mistakes = List<Mistake>()
+  for done, booking in booked {
+    invariant every key, at in first_rows {
+      any i in 0..done { booked[i].event.id == key and booked[i].event.row == at }
+    }
+
+    invariant if mistakes.is_empty() {
+      every i in 0..done {
+        first_rows.get(booked[i].event.id) is some(at)
+          and rows[at].cells.first() == rows[booked[i].event.row].cells.first()
+      }
+    }
+
+    id = booking.event.id
+    row = rows[booking.event.row]
+    earlier = rows[first_rows.get_or_insert(id, booking.event.row)]
+    if earlier.cells[0] != row.cells[0] {
+      mistakes.push(
+        Mistake(row.line, "a booking on line {earlier.line} already has the id \"{id}\"")
+      )
+    }
+  }
+
+  mistakes
+}
