@@ -15,7 +15,7 @@ pub data Event {
   cleanup: Minutes,
   copied_cells: List<Text> = [],  // its other cells, which are only copied to the output
   row: Size = 0,                  // which of the file's rows of events it's from, counting from 0
-  is_repeated: Bool = false,      // whether it's one date of a series
+  is_in_series: Bool = false,     // whether it's one date of a series
 }
 
 // The day of its advertised start.
@@ -44,7 +44,7 @@ pub spec fn Event.is_repeat_of(self, original: Event) -> Bool {
     and @cleanup == original.cleanup
     and @copied_cells == original.copied_cells
     and @row == original.row
-    and @is_repeated
+    and @is_in_series
 }
 
 // Only `reserve` can make one, and nothing can change it.
@@ -86,7 +86,7 @@ pub fn reserve_on(event: Event, day: DayNumber) -> Booking? {
   start = try shifted(event.advertised.start, minutes)
   end = try shifted(event.advertised.end, minutes)
   id = "{event.id}@{Date.from_day_number(day)}"
-  reserve(Event { ..event, id, advertised: Span { start, end }, is_repeated: true })
+  reserve(Event { ..event, id, advertised: Span { start, end }, is_in_series: true })
 }
 
 fn shifted(from: WallTime, minutes: Int) -> WallTime? {

@@ -20,7 +20,7 @@ spec fn is_from(event: Event, row: Row, room_table: RoomTable) -> Bool {
     and says_minutes(setup, event.setup, blank: room_table.rooms[event.room].setup)
     and says_minutes(cleanup, event.cleanup, blank: room_table.rooms[event.room].cleanup)
     and event.copied_cells == row.copied_cells
-    and not event.is_repeated
+    and not event.is_in_series
 }
 
 pub spec fn date_rule_of(row: Row) -> event_dates.DateRule {

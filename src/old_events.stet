@@ -8,8 +8,8 @@ import ./old_rooms { RoomTable }
 import ./sheet { Row, Sheet, is_sheet_of, records_in }
 import ./stray_quotes { are_single_rows }
 import ./unique_ids {
-  both_checks_are_enough, give_distinct_ids, have_distinct_ids, have_own_ids,
-  ids_repeat_as_rows_say, repeated_booking_ids, repeated_ids, share_ids_only_as_rows_do,
+  booked_ids_differ, dates_add_no_duplicates, duplicate_booking_ids, duplicate_row_ids,
+  planned_ids_differ, row_ids_differ,
 }
 
 pub data Schedule {
@@ -102,16 +102,17 @@ pub fn read_events(
 fn book_all(rows: [Row], room_table: RoomTable, closed: ClosedDays) -> Booked {
   // No event is dropped or moved.
   claim if succeeds {
-    are_booked_from(result.bookings, rows, room_table, closed) and have_own_ids(result.bookings)
+    are_booked_from(result.bookings, rows, room_table, closed)
+      and booked_ids_differ(result.bookings)
   }
 
   claim if succeeds { result.skipped == count_skipped(rows, closed) }
   claim succeeds
-    == (have_distinct_ids(rows)
+    == (row_ids_differ(rows)
       and (every row in rows { is_bookable(row, room_table, closed) })
-      and give_distinct_ids(rows, closed))
+      and planned_ids_differ(rows, closed))
 
-  var booked = List<Booking>(), skipped: Size = 0, mistakes = repeated_ids(rows)
+  var booked = List<Booking>(), skipped: Size = 0, mistakes = duplicate_row_ids(rows)
   for done, row in rows {
     invariant every booking in booked {
       booking.event.row < done
@@ -122,13 +123,13 @@ fn book_all(rows: [Row], room_table: RoomTable, closed: ClosedDays) -> Booked {
       every at in 0..done { has_each_date(booked, at, rows[at], closed) }
     }
 
-    invariant if have_distinct_ids(rows)
+    invariant if row_ids_differ(rows)
         and every each in rows { is_bookable(each, room_table, closed) } {
       mistakes.is_empty()
     }
 
     invariant if mistakes.is_empty() {
-      repeated_ids(rows).is_empty()
+      duplicate_row_ids(rows).is_empty()
         and every at in 0..done { is_bookable(rows[at], room_table, closed) }
     }
 
@@ -144,13 +145,13 @@ fn book_all(rows: [Row], room_table: RoomTable, closed: ClosedDays) -> Booked {
   }
 
   prove if mistakes.is_empty() {
-    have_own_ids(booked) == share_ids_only_as_rows_do(booked, rows)
-      and have_own_ids(booked) == give_distinct_ids(rows, closed)
+    booked_ids_differ(booked) == dates_add_no_duplicates(booked, rows)
+      and booked_ids_differ(booked) == planned_ids_differ(rows, closed)
   } by {
-    both_checks_are_enough(booked, rows, room_table, closed)
-    ids_repeat_as_rows_say(booked, rows, room_table, closed)
+    unique_ids.both_checks_are_enough(booked, rows, room_table, closed)
+    unique_ids.booked_ids_differ_as_planned(booked, rows, room_table, closed)
   }
 
-  refuse_if_any(mistakes + repeated_booking_ids(booked, rows))
+  refuse_if_any(mistakes + duplicate_booking_ids(booked, rows))
   Booked { bookings: booked, skipped }
 }

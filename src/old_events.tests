@@ -79,7 +79,7 @@ test "a series is booked on each date, with all that its row says" {
     setup: 30,
     cleanup: 5,
     copied_cells: [" Ann "],
-    is_repeated: true,
+    is_in_series: true,
   }
 
   second = Event { ..first, id: "S@1970-01-07", advertised: Span { start: 604_770, end: 608_400 } }

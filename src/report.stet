@@ -76,7 +76,7 @@ data Group { kind: Kind, first_row: Size, second_row: Size }
 fn group_of(finding: Finding, bookings: [Booking]) -> Group? {
   a = bookings[finding.first].event
   b = bookings[finding.second].event
-  if not (a.is_repeated or b.is_repeated) { return none }
+  if not (a.is_in_series or b.is_in_series) { return none }
   Group { kind: finding.kind, first_row: a.row, second_row: b.row }
 }
 

@@ -1,4 +1,7 @@
 // Checks that no id is used twice, since an import might keep only one booking for each.
+//
+// A row's id is its `id` cell. A single event's booking has that id too, but each of a series' adds
+// `@` and its date. So there are two checks, one of the rows and one of the bookings.
 part proofs/unique_ids
 
 import time { DayNumber }
@@ -9,45 +12,48 @@ import ./mistakes { Mistake }
 import ./old_rooms { RoomTable }
 import ./sheet { Row }
 
-pub spec fn have_distinct_ids(rows: [Row]) -> Bool {
+// No two rows have the same `id` cell.
+pub spec fn row_ids_differ(rows: [Row]) -> Bool {
   every j in 0..rows.size {
     every i in 0..j { rows[i].cells.first() != rows[j].cells.first() }
   }
 }
 
+// The id that the row's booking on `day` is to have.
+spec fn planned_id(row: Row, day: DayNumber) -> [u8] {
+  id = row.cells.first() else return []
+  if date_rule_of(row).repeat == "" { id.bytes } else { dated_id(id, day) }
+}
+
 // No two of the rows would each have a booking with the same id.
-pub spec fn give_distinct_ids(rows: [Row], closed: ClosedDays) -> Bool {
+pub spec fn planned_ids_differ(rows: [Row], closed: ClosedDays) -> Bool {
   every j in 0..rows.size {
-    every i in 0..j { have_no_id_in_common(rows[i], rows[j], closed) }
+    every i in 0..j { share_no_planned_id(rows[i], rows[j], closed) }
   }
 }
 
-spec fn have_no_id_in_common(row: Row, other: Row, closed: ClosedDays) -> Bool {
+spec fn share_no_planned_id(row: Row, other: Row, closed: ClosedDays) -> Bool {
   opaque
 
   every a: DayNumber {
     every b: DayNumber {
       if calls_for(row, a, closed) and calls_for(other, b, closed) {
-        id_on(row, a) != id_on(other, b)
+        planned_id(row, a) != planned_id(other, b)
       }
     }
   }
 }
 
-spec fn id_on(row: Row, day: DayNumber) -> [u8] {
-  id = row.cells.first() else return []
-  if date_rule_of(row).repeat == "" { id.bytes } else { dated_id(id, day) }
-}
-
-pub spec fn have_own_ids(booked: [Booking]) -> Bool {
+// No two of the bookings that were made have the same id.
+pub spec fn booked_ids_differ(booked: [Booking]) -> Bool {
   every at, booking in booked {
     every earlier in 0..at { booked[earlier].event.id != booking.event.id }
   }
 }
 
-// What `repeated_booking_ids` looks for isn't there.
-pub spec fn share_ids_only_as_rows_do(booked: [Booking], rows: [Row]) -> Bool {
-  (every booking in booked { not booking.event.is_repeated }) or every j in 0..booked.size {
+// There's no series, or else two bookings only have the same id if their rows do.
+pub spec fn dates_add_no_duplicates(booked: [Booking], rows: [Row]) -> Bool {
+  (every booking in booked { not booking.event.is_in_series }) or every j in 0..booked.size {
     every i in 0..j {
       (a, b) = (booked[i].event, booked[j].event)
       a.id != b.id
@@ -58,10 +64,10 @@ pub spec fn share_ids_only_as_rows_do(booked: [Booking], rows: [Row]) -> Bool {
   }
 }
 
-// An import might keep only one of two bookings that have the same id.
-pub fn repeated_ids(rows: [Row]) -> List<Mistake> {
+// Returns a mistake for each row whose id an earlier row has. A blank id is left to `read_event`.
+pub fn duplicate_row_ids(rows: [Row]) -> List<Mistake> {
   claim if every row in rows { row.cells.first() != "" } {
-    result.is_empty() == have_distinct_ids(rows)
+    result.is_empty() == row_ids_differ(rows)
   }
 
   var first_lines = Map<Text, Size>(), mistakes = List<Mistake>()
@@ -81,13 +87,13 @@ pub fn repeated_ids(rows: [Row]) -> List<Mistake> {
   mistakes
 }
 
-// Rows with different ids can still give two bookings the same one, since a series adds `@` and a
-// date to its own. Rows that have the same id are left to `repeated_ids`, which names them once.
-pub fn repeated_booking_ids(booked: [Booking], rows: [Row]) -> List<Mistake> {
+// Returns a mistake for each booking whose id an earlier booking has. Rows that have the same id
+// are left to `duplicate_row_ids`, which names them once.
+pub fn duplicate_booking_ids(booked: [Booking], rows: [Row]) -> List<Mistake> {
   proved require every booking in booked { booking.event.row < rows.size }
-  claim result.is_empty() == share_ids_only_as_rows_do(booked, rows)
+  claim result.is_empty() == dates_add_no_duplicates(booked, rows)
 
-  if not booked.any(booking => booking.event.is_repeated) { return [] }
+  if not booked.any(booking => booking.event.is_in_series) { return [] }
   var first_rows = Map<Text, Size>(), mistakes = List<Mistake>()
   for done, booking in booked {
     invariant every key, at in first_rows {

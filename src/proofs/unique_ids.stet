@@ -3,8 +3,8 @@ part of unique_ids
 
 spec fn is_named_by(event: Event, row: Row, closed: ClosedDays) -> Bool {
   calls_for(row, event.day(), closed)
-    and event.id.bytes == id_on(row, event.day())
-    and event.is_repeated == (date_rule_of(row).repeat != "")
+    and event.id.bytes == planned_id(row, event.day())
+    and event.is_in_series == (date_rule_of(row).repeat != "")
     and not row.cells.is_empty()
 }
 
@@ -20,12 +20,12 @@ pub proof fn both_checks_are_enough(
   room_table: RoomTable,
   closed: ClosedDays,
 ) {
-  require are_booked_from(booked, rows, room_table, closed), have_distinct_ids(rows)
-  claim have_own_ids(booked) == share_ids_only_as_rows_do(booked, rows)
+  require are_booked_from(booked, rows, room_table, closed), row_ids_differ(rows)
+  claim booked_ids_differ(booked) == dates_add_no_duplicates(booked, rows)
 
   prove every j in 0..booked.size {
     every i in 0..j {
-      if share_ids_only_as_rows_do(booked, rows) { booked[i].event.id != booked[j].event.id }
+      if dates_add_no_duplicates(booked, rows) { booked[i].event.id != booked[j].event.id }
     }
   } by {
     (a, b) = (booked[i].event, booked[j].event)
@@ -35,18 +35,18 @@ pub proof fn both_checks_are_enough(
 
 proof fn ids_differ(a: Event, row: Row, b: Event, other: Row, closed: ClosedDays) {
   require is_named_by(a, row, closed), is_named_by(b, other, closed)
-  require have_no_id_in_common(row, other, closed)
+  require share_no_planned_id(row, other, closed)
   claim a.id != b.id
 }
 
-proof fn rows_show_each_repeat(
+proof fn booked_ids_differ_if_planned_do(
   booked: [Booking],
   rows: [Row],
   room_table: RoomTable,
   closed: ClosedDays,
 ) {
-  require are_booked_from(booked, rows, room_table, closed), give_distinct_ids(rows, closed)
-  claim have_own_ids(booked)
+  require are_booked_from(booked, rows, room_table, closed), planned_ids_differ(rows, closed)
+  claim booked_ids_differ(booked)
 
   prove every j in 0..booked.size {
     every i in 0..j { booked[i].event.id != booked[j].event.id }
@@ -70,7 +70,7 @@ proof fn each_id_is_booked(
   require are_booked_from(booked, rows, room_table, closed)
   require 0 <= at < rows.size and calls_for(rows[at], day, closed)
   claim any booking in booked {
-    booking.event.row == at and booking.event.id.bytes == id_on(rows[at], day)
+    booking.event.row == at and booking.event.id.bytes == planned_id(rows[at], day)
   }
 
   if booked.first_where(each => each.event.row == at and each.event.day() == day) is some(found) {
@@ -78,7 +78,7 @@ proof fn each_id_is_booked(
   }
 }
 
-proof fn bookings_show_each_repeat(
+proof fn planned_ids_differ_if_booked_do(
   booked: [Booking],
   rows: [Row],
   i: Int,
@@ -87,14 +87,14 @@ proof fn bookings_show_each_repeat(
   closed: ClosedDays,
 ) {
   require are_booked_from(booked, rows, room_table, closed),
-    have_own_ids(booked),
+    booked_ids_differ(booked),
     0 <= i < j < rows.size
-  claim have_no_id_in_common(rows[i], rows[j], closed)
+  claim share_no_planned_id(rows[i], rows[j], closed)
 
   prove every a: DayNumber {
     every b: DayNumber {
       if calls_for(rows[i], a, closed) and calls_for(rows[j], b, closed) {
-        id_on(rows[i], a) != id_on(rows[j], b)
+        planned_id(rows[i], a) != planned_id(rows[j], b)
       }
     }
   } by {
@@ -103,22 +103,22 @@ proof fn bookings_show_each_repeat(
   }
 }
 
-pub proof fn ids_repeat_as_rows_say(
+pub proof fn booked_ids_differ_as_planned(
   booked: [Booking],
   rows: [Row],
   room_table: RoomTable,
   closed: ClosedDays,
 ) {
   require are_booked_from(booked, rows, room_table, closed)
-  claim have_own_ids(booked) == give_distinct_ids(rows, closed)
+  claim booked_ids_differ(booked) == planned_ids_differ(rows, closed)
 
-  if give_distinct_ids(rows, closed) {
-    rows_show_each_repeat(booked, rows, room_table, closed)
-  } else if have_own_ids(booked) {
+  if planned_ids_differ(rows, closed) {
+    booked_ids_differ_if_planned_do(booked, rows, room_table, closed)
+  } else if booked_ids_differ(booked) {
     prove every j in 0..rows.size {
-      every i in 0..j { have_no_id_in_common(rows[i], rows[j], closed) }
+      every i in 0..j { share_no_planned_id(rows[i], rows[j], closed) }
     } by {
-      bookings_show_each_repeat(booked, rows, i, j, room_table, closed)
+      planned_ids_differ_if_booked_do(booked, rows, i, j, room_table, closed)
     }
   }
 }
