@@ -2,12 +2,40 @@
 import time { DayNumber }
 import ./bookings { Booking, Event, Span }
 import ./closed_days { ClosedDays }
+import ./columns { Column, ColumnNames, Format }
 import ./event_dates { Booked, are_by_row_and_date }
 import ./minutes { read_minutes, says_minutes }
 import ./mistakes { Mistake }
 import ./old_rooms { RoomTable }
 import ./sheet { Row }
 import ./wall_clock { WallTime }
+
+pub const event_format = Format {
+  columns: [
+    Column { name: "id" },
+    Column { name: "title" },
+    Column { name: "room" },
+    Column { name: "start" },
+    Column { name: "end" },
+    // These two are required, or a misspelled heading would silently lose them.
+    Column { name: "setup" },
+    Column { name: "cleanup" },
+    Column { name: "repeat", is_optional: true, is_guarded: true },
+    Column { name: "until", is_optional: true, is_guarded: true },
+    Column { name: "except", is_optional: true, is_guarded: true },
+  ],
+  reserved: ["reserved_start", "reserved_end", "resources"],
+  has_dates: true,
+}
+
+// The claims' own list, which checks the one above.
+pub spec fn event_column_names() -> ColumnNames {
+  ColumnNames {
+    known: ["id", "title", "room", "start", "end", "setup", "cleanup", "repeat", "until", "except"],
+    optional: ["repeat", "until", "except"],
+    also_copied: [],
+  }
+}
 
 // Every part of the event is what its row says, and minutes that it leaves blank are its room's.
 spec fn is_from(event: Event, row: Row, room_table: RoomTable) -> Bool {

@@ -2,7 +2,10 @@
 import ./bookings { Booking }
 import ./closed_days { ClosedDays }
 import ./event_dates { Booked }
-import ./event_rows { are_booked_from, count_skipped, has_each_date, is_bookable, is_booked_from }
+import ./event_rows {
+  are_booked_from, count_skipped, event_column_names, event_format, has_each_date, is_bookable,
+  is_booked_from,
+}
 import ./mistakes { refuse_if_any }
 import ./old_rooms { RoomTable }
 import ./sheet { Row, Sheet, is_sheet_of, records_in }
@@ -15,6 +18,7 @@ import ./unique_ids {
 pub data Schedule {
   bookings: List<Booking>,
   copied_headings: List<Text>,
+  headings_with_no_effect: List<Text>,
   skipped: Size?,  // how many more would have been on closed days, or none if no day is closed
 }
 
@@ -26,12 +30,7 @@ pub spec fn Schedule.is_read_from(
   closed: ClosedDays,
 ) -> Bool {
   any file: Sheet {
-    is_sheet_of(
-      file,
-      records,
-      ["id", "title", "room", "start", "end", "setup", "cleanup", "repeat", "until", "except"],
-      optional: ["repeat", "until", "except"],
-    )
+    is_sheet_of(file, records, event_column_names())
       and are_booked_from(@bookings, file.rows, room_table, closed)
       and (if @skipped is some(count) {
         count == count_skipped(file.rows, closed)
@@ -75,28 +74,19 @@ pub fn read_events(
     }
   }
 
-  // Setup and cleanup are required, or a misspelled heading would silently lose them.
-  file = sheet.parse(
-    bytes,
-    known: ["id", "title", "room", "start", "end", "setup", "cleanup", "repeat", "until", "except"],
-    reserved: ["reserved_start", "reserved_end", "resources"],
-    guarded: ["repeat", "until", "except"],
-    optional: ["repeat", "until", "except"],
-    has_dates: true,
-  )
+  file = sheet.parse(bytes, event_format)
 
   // Naming the sheet that the first claim is about spares the prover a long search.
-  prove records_in(bytes) is some(records)
-    and is_sheet_of(
-      file,
-      records,
-      ["id", "title", "room", "start", "end", "setup", "cleanup", "repeat", "until", "except"],
-      optional: ["repeat", "until", "except"],
-    )
+  prove records_in(bytes) is some(records) and is_sheet_of(file, records, event_column_names())
 
   booked = book_all(file.rows, room_table, closed)
   skipped = if closed.is_empty() { none } else { booked.skipped }
-  Schedule { bookings: booked.bookings, copied_headings: file.copied_headings, skipped }
+  Schedule {
+    bookings: booked.bookings,
+    copied_headings: file.copied_headings,
+    headings_with_no_effect: file.headings_with_no_effect,
+    skipped,
+  }
 }
 
 fn book_all(rows: [Row], room_table: RoomTable, closed: ClosedDays) -> Booked {

@@ -1,5 +1,6 @@
 // Reads the old calendar's table of rooms.
 import unicode
+import ./columns { Column, ColumnNames, Format }
 import ./minutes { read_minutes, says_minutes }
 import ./mistakes { Mistake, refuse_if_any }
 import ./rooms { Room, RoomId }
@@ -7,9 +8,29 @@ import ./sheet { Row, Sheet, is_sheet_of, records_in }
 import ./stray_quotes { are_single_rows }
 import ./wall_clock { Minutes }
 
+const room_format = Format {
+  columns: [
+    Column { name: "room" },
+    Column { name: "blocks", is_guarded: true },
+    Column { name: "setup", is_optional: true, is_guarded: true, is_also_copied: true },
+    Column { name: "cleanup", is_optional: true, is_guarded: true, is_also_copied: true },
+  ],
+  reserved: ["resources"],
+}
+
+// The claims' own list, which checks the one above.
+spec fn room_column_names() -> ColumnNames {
+  ColumnNames {
+    known: ["room", "blocks", "setup", "cleanup"],
+    optional: ["setup", "cleanup"],
+    also_copied: ["setup", "cleanup"],
+  }
+}
+
 pub type RoomTable {
   pub readonly rooms: List<Room>,
   pub readonly copied_headings: List<Text>,
+  pub readonly headings_with_no_effect: List<Text>,
   ids: Map<Text, RoomId>,  // by the key of each room's name
 }
   // The index has each room under its name, and nothing else.
@@ -28,16 +49,11 @@ pub fn RoomTable.find(self, name: Str) -> RoomId? {
   @ids.get(unicode.name_key(name))
 }
 
-// The headings of the columns that are only copied.
-pub fn RoomTable.columns_with_no_effect(self) -> List<Text> {
-  @copied_headings.filter(heading => unicode.name_key(heading) is not "setup" | "cleanup")
-}
-
 // The table has all that the file's records say, and nothing else.
 pub spec fn RoomTable.is_read_from(self, records: [List<Text>]) -> Bool {
   any file: Sheet {
-    is_sheet_of(file, records, ["room", "blocks"], optional: [])
-      and are_from(@rooms, file.rows, file.copied_headings)
+    is_sheet_of(file, records, room_column_names())
+      and are_from(@rooms, file.rows)
       and block_only_known_rooms(file.rows)
       and @copied_headings == file.copied_headings
   }
@@ -52,36 +68,29 @@ pub fn read_rooms(bytes: [u8]) -> RoomTable {
     records_in(bytes) is some(records) and are_single_rows(records, has_dates: false)
   }
 
-  file = sheet.parse(bytes, known: ["room", "blocks"], reserved: ["resources"], guarded: [
-    "blocks", "setup", "cleanup",
-  ])
-  room_table_of(file.rows, file.copied_headings)
+  file = sheet.parse(bytes, room_format)
+  room_table_of(file.rows, file.copied_headings, file.headings_with_no_effect)
 }
 
 // The row's list of blocked rooms has `name` somewhere between its semicolons.
 spec fn says_it_blocks(row: Row, name: Str) -> Bool {
-  row.cells is [_, blocks] and any part in blocks.split(';').list() { is_spelling_of(part, name) }
+  row.cells is [_, blocks, _, _]
+    and any part in blocks.split(';').list() { is_spelling_of(part, name) }
 }
 
 spec fn is_spelling_of(part: Str, name: Str) -> Bool {
   unicode.trim(part) != "" and is_same_name(unicode.trim(part), name)
 }
 
-// The row has these minutes in the copied column called `name`. With no such column, it has 0.
-spec fn gives_minutes(row: Row, copied_headings: [Text], name: Str, minutes: Int) -> Bool {
-  at = copied_headings.find_where(heading => unicode.name_key(heading) == name)
-    else return minutes == 0
-  row.copied_cells.get(at) is some(cell) and says_minutes(unicode.trim(cell), minutes, blank: 0)
-}
-
 // Each row is one room, in order, which has its row's minutes and blocks exactly the rooms that its
 // row names.
-spec fn are_from(rooms: [Room], rows: [Row], copied_headings: [Text]) -> Bool {
+spec fn are_from(rooms: [Room], rows: [Row]) -> Bool {
   rooms.size == rows.size and every at, room in rooms {
-    rows[at].cells.first() == room.name
+    rows[at].cells.size == 4
+      and rows[at].cells[0] == room.name
       and rows[at].copied_cells == room.copied_cells
-      and gives_minutes(rows[at], copied_headings, "setup", room.setup)
-      and gives_minutes(rows[at], copied_headings, "cleanup", room.cleanup)
+      and says_minutes(rows[at].cells[2], room.setup, blank: 0)
+      and says_minutes(rows[at].cells[3], room.cleanup, blank: 0)
       and every other: RoomId {
         room.blocks.has(other)
           == (other < rooms.size and says_it_blocks(rows[at], rooms[other].name))
@@ -92,8 +101,8 @@ spec fn are_from(rooms: [Room], rows: [Row], copied_headings: [Text]) -> Bool {
 // Each room has a name of its own, which a list of blocked rooms could spell.
 spec fn have_good_names(rows: [Row]) -> Bool {
   every at, row in rows {
-    row.cells is [name, _] and name != "" and not name.has(';') and every earlier in 0..at {
-      rows[earlier].cells is [other, _] and not is_same_name(other, name)
+    row.cells is [name, _, _, _] and name != "" and not name.has(';') and every earlier in 0..at {
+      rows[earlier].cells is [other, _, _, _] and not is_same_name(other, name)
     }
   }
 }
@@ -101,34 +110,36 @@ spec fn have_good_names(rows: [Row]) -> Bool {
 // Every room that's said to be blocked has a row of its own.
 spec fn block_only_known_rooms(rows: [Row]) -> Bool {
   every row in rows {
-    row.cells is [_, blocks] and every part in blocks.split(';').list() {
-      unicode.trim(part) == ""
-        or any other in rows { other.cells is [name, _] and is_spelling_of(part, name) }
+    row.cells is [_, blocks, _, _] and every part in blocks.split(';').list() {
+      unicode.trim(part) == "" or any other in rows {
+        other.cells is [name, _, _, _] and is_spelling_of(part, name)
+      }
     }
   }
 }
 
-spec fn has_good_minutes(row: Row, copied_headings: [Text]) -> Bool {
-  (any setup: Minutes { gives_minutes(row, copied_headings, "setup", setup) })
-    and any cleanup: Minutes { gives_minutes(row, copied_headings, "cleanup", cleanup) }
+spec fn has_good_minutes(row: Row) -> Bool {
+  row.cells is [_, _, setup, cleanup]
+    and (any minutes: Minutes { says_minutes(setup, minutes, blank: 0) })
+    and any minutes: Minutes { says_minutes(cleanup, minutes, blank: 0) }
 }
 
-fn room_table_of(rows: [Row], copied_headings: [Text]) -> RoomTable {
-  proved require every row in rows {
-    row.cells.size == 2 and row.copied_cells.size == copied_headings.size
-  }
+fn room_table_of(
+  rows: [Row],
+  copied_headings: [Text],
+  headings_with_no_effect: [Text],
+) -> RoomTable {
+  proved require every row in rows { row.cells.size == 4 }
 
   claim if succeeds {
-    are_from(result.rooms, rows, copied_headings) and result.copied_headings == copied_headings
+    are_from(result.rooms, rows) and result.copied_headings == copied_headings
   }
 
   claim succeeds
     == (have_good_names(rows)
       and block_only_known_rooms(rows)
-      and every row in rows { has_good_minutes(row, copied_headings) })
+      and every row in rows { has_good_minutes(row) })
 
-  setup_column = copied_headings.find_where(heading => unicode.name_key(heading) == "setup")
-  cleanup_column = copied_headings.find_where(heading => unicode.name_key(heading) == "cleanup")
   var rooms = List<Room>(), mistakes = List<Mistake>()
 
   // A room can block one that's further down, so all of the names come first.
@@ -143,28 +154,28 @@ fn room_table_of(rows: [Row], copied_headings: [Text]) -> RoomTable {
 
     invariant if mistakes.is_empty() {
       every at, room in rooms {
-        gives_minutes(rows[at], copied_headings, "setup", room.setup)
-          and gives_minutes(rows[at], copied_headings, "cleanup", room.cleanup)
+        says_minutes(rows[at].cells[2], room.setup, blank: 0)
+          and says_minutes(rows[at].cells[3], room.cleanup, blank: 0)
       }
     }
 
     invariant mistakes.is_empty()
       == (have_good_names(rows) and every at in 0..done {
-        are_known(rows[at].cells[1], ids) and has_good_minutes(rows[at], copied_headings)
+        are_known(rows[at].cells[1], ids) and has_good_minutes(rows[at])
       })
 
     blocks = blocked_rooms(row, ids, edit mistakes)
-    setup = room_minutes(row, "setup", setup_column, edit mistakes)
-    cleanup = room_minutes(row, "cleanup", cleanup_column, edit mistakes)
+    setup = room_minutes(row.line, "setup", row.cells[2], edit mistakes)
+    cleanup = room_minutes(row.line, "cleanup", row.cells[3], edit mistakes)
     rooms.push(Room { name: row.cells[0], blocks, setup, cleanup, copied_cells: row.copied_cells })
   }
 
   refuse_if_any(mistakes)
-  RoomTable { rooms, ids, copied_headings }
+  RoomTable { rooms, ids, copied_headings, headings_with_no_effect }
 }
 
 fn number_rooms(rows: [Row], edit mistakes: List<Mistake>) -> Map<Text, RoomId> {
-  proved require every row in rows { row.cells.size == 2 }
+  proved require every row in rows { row.cells.size == 4 }
   claim mistakes.is_empty() == (old mistakes.is_empty() and have_good_names(rows))
   claim every key, id in result {
     id < rows.size and unicode.name_key(rows[id].cells[0]) == key
@@ -217,7 +228,7 @@ spec fn are_known(cell: Str, ids: Map<Text, RoomId>) -> Bool {
 }
 
 fn blocked_rooms(row: Row, ids: Map<Text, RoomId>, edit mistakes: List<Mistake>) -> Set<RoomId> {
-  proved require row.cells.size == 2
+  proved require row.cells.size == 4
   claim are_looked_up(result, row.cells[1], ids)
   claim mistakes.is_empty() == (old mistakes.is_empty() and are_known(row.cells[1], ids))
 
@@ -240,10 +251,8 @@ fn blocked_rooms(row: Row, ids: Map<Text, RoomId>, edit mistakes: List<Mistake>)
   blocks
 }
 
-// `column` is a position among the row's copied cells, if the table has that column at all.
-fn room_minutes(row: Row, name: Str, column: Size?, edit mistakes: List<Mistake>) -> Minutes {
-  at = column else return 0
-  read_minutes(row.line, name, unicode.trim(row.copied_cells[at]), blank: 0) catch e {
+fn room_minutes(line: Size, column: Str, cell: Str, edit mistakes: List<Mistake>) -> Minutes {
+  read_minutes(line, column, cell, blank: 0) catch e {
     mistakes.push(e)
     0  // The table will be refused.
   }

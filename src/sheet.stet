@@ -1,19 +1,17 @@
 // Reads a CSV file that people keep by hand, and collects the mistakes in it.
 import csv
 import unicode
+import ./columns { ColumnNames, Format, copied_columns, find_columns }
 import ./mistakes { Mistake, Mistakes, refuse_if_any }
 import ./stray_quotes { are_single_rows, is_run_together }
 
 pub data Row {
   line: Size,
-  cells: List<Text>,  // one for each known column, in that order, without spaces at either end
+  cells: List<Text>,  // one for each of the Format's columns, in order, without spaces around it
   copied_cells: List<Text>,  // one for each other column, as it was written
 }
 
-pub data Sheet { copied_headings: List<Text>, rows: List<Row> }
-
-// Where each column is in the file. An optional one that's missing is nowhere.
-data Layout { known: List<Size?>, copied: List<Size>, unnamed: List<Size> }
+pub data Sheet { copied_headings: List<Text>, headings_with_no_effect: List<Text>, rows: List<Row> }
 
 fn one_mistake(line: Size, message: Str) -> Mistakes {
   Mistakes { list: [Mistake { line, message }] }
@@ -22,18 +20,9 @@ fn one_mistake(line: Size, message: Str) -> Mistakes {
 // This is the claims' own test, which is kept apart from `is_blank` so that it can check that.
 fn is_filled(cells: [Text]) -> Bool { cells.any(cell => unicode.trim(cell) != "") }
 
-// The positions of the columns that have a name, but aren't known.
-spec fn copied_columns(header: [Text], known: [Str]) -> [Int] {
-  range_list(0, header.size).filter(at => is_copied(header[at], known))
-}
-
-spec fn is_copied(heading: Str, known: [Str]) -> Bool {
-  unicode.name_key(heading) != "" and not known.has(unicode.name_key(heading))
-}
-
-spec fn are_copies(copies: [Text], cells: [Text], header: [Text], known: [Str]) -> Bool {
-  columns = copied_columns(header, known)
-  copies.size == columns.size and every at, column in columns { cells.get(column) == copies[at] }
+spec fn are_copies(copies: [Text], cells: [Text], header: [Text], names: ColumnNames) -> Bool {
+  places = copied_columns(header, names)
+  copies.size == places.size and every at, column in places { cells.get(column) == copies[at] }
 }
 
 spec fn has_column(header: [Text], name: Str) -> Bool {
@@ -42,32 +31,27 @@ spec fn has_column(header: [Text], name: Str) -> Bool {
 
 // Each of `cells` is in the row, where its heading says, unless it's blank and has no heading. A
 // column that's missing is blank.
-spec fn is_row_of(row: Row, cells: [Text], header: [Text], known: [Str]) -> Bool {
+spec fn is_row_of(row: Row, cells: [Text], header: [Text], names: ColumnNames) -> Bool {
   cells.size == header.size
-    and row.cells.size == known.size
-    and are_copies(row.copied_cells, cells, header, known)
-    and (every at, name in known { has_column(header, name) or row.cells[at] == "" })
+    and row.cells.size == names.known.size
+    and are_copies(row.copied_cells, cells, header, names)
+    and (every at, name in names.known { has_column(header, name) or row.cells[at] == "" })
     and every column, heading in header {
       name = unicode.name_key(heading)
       cell = unicode.trim(cells[column])
-      (name != "" or cell == "") and every at in 0..known.size {
-        if known[at] == name { row.cells[at] == cell }
+      (name != "" or cell == "") and every at in 0..names.known.size {
+        if names.known[at] == name { row.cells[at] == cell }
       }
     }
 }
 
 // The first of `records` is a header with each required column, and each of the rest is one row.
-pub spec fn is_sheet_of(
-  sheet: Sheet,
-  records: [List<Text>],
-  known: [Str],
-  optional: [Str],
-) -> Bool {
+pub spec fn is_sheet_of(sheet: Sheet, records: [List<Text>], names: ColumnNames) -> Bool {
   records.first() is some(header)
-    and (every name in known { has_column(header, name) or optional.has(name) })
-    and are_copies(sheet.copied_headings, header, header, known)
+    and (every name in names.known { has_column(header, name) or names.optional.has(name) })
+    and are_copies(sheet.copied_headings, header, header, names)
     and sheet.rows.size == records.size - 1
-    and every at, row in sheet.rows { is_row_of(row, records[at + 1], header, known) }
+    and every at, row in sheet.rows { is_row_of(row, records[at + 1], header, names) }
 }
 
 // What the CSV library finds in a file, apart from its blank rows. Only claims call this.
@@ -76,52 +60,41 @@ pub fn records_in(bytes: [u8]) -> List<List<Text>>? {
   records.filter(cells => is_filled(cells))
 }
 
-// The header has to have each of `known` that isn't also `optional`, and none of `reserved`, which
-// the output adds. No heading may resemble one of `guarded` without matching it, since its cells
-// would have no effect. `has_dates` says that every row should have a date, which helps to tell
-// stray quotes from a long note.
-pub fn parse(
-  bytes: [u8],
-  known: [Str],
-  reserved: [Str],
-  guarded: [Str] = [],
-  optional: [Str] = [],
-  has_dates: Bool = false,
-) -> Sheet {
-  proved require not optional.has("")
+pub fn parse(bytes: [u8], format: Format) -> Sheet {
+  proved require not format.names().optional.has("")
   claim if succeeds {
-    records_in(bytes) is some(records) and is_sheet_of(result, records, known, optional)
+    records_in(bytes) is some(records) and is_sheet_of(result, records, format.names())
   }
 
   claim if succeeds {
-    records_in(bytes) is some(records) and are_single_rows(records, has_dates)
+    records_in(bytes) is some(records) and are_single_rows(records, format.has_dates)
   }
 
   var mistakes = List<Mistake>()
-  lines = read_checked_records(decode(bytes), has_dates, edit mistakes)
+  lines = read_checked_records(decode(bytes), format.has_dates, edit mistakes)
   prove records_in(bytes) == lines.map(row => row.1)
   (header_line, header) = lines.first() else fail one_mistake(1, "the file has no header row")
 
   // Mistakes in the header are listed alone, since it says how to read the rows.
   var header_mistakes = List<Mistake>()
   stray_quotes.check_header(header_line, header, edit header_mistakes)
-  layout =
-    find_columns(header_line, header, known, reserved, guarded, optional, edit header_mistakes)
+  layout = find_columns(header_line, header, format, edit header_mistakes)
   refuse_if_any(header_mistakes)
 
   // The layout shows where each known heading is, which spares the prover a long search.
-  prove every at, name in known {
+  spec names = format.names()
+  prove every at, name in names.known {
     if layout.known[at] is some(column) {
       unicode.name_key(header[column]) == name
     } else {
-      optional.has(name)
+      names.optional.has(name)
     }
   }
 
   var rows = List<Row>()
   for done, (line, cells) in lines[1..] {
     invariant if mistakes.is_empty() {
-      rows.size == done and every at, row in rows { is_row_of(row, lines[at + 1].1, header, known) }
+      rows.size == done and every at, row in rows { is_row_of(row, lines[at + 1].1, header, names) }
     }
 
     if cells.size != header.size {
@@ -141,7 +114,11 @@ pub fn parse(
   }
 
   refuse_if_any(mistakes)
-  Sheet { copied_headings: layout.copied.map(at => header[at]), rows }
+  Sheet {
+    copied_headings: layout.copied.map(at => header[at]),
+    headings_with_no_effect: format.headings_with_no_effect(header),
+    rows,
+  }
 }
 
 fn is_blank(cell: Str) -> Bool { unicode.trim(cell).is_empty() }
@@ -195,101 +172,4 @@ fn read_checked_records(
     spec seen += [reader.row]
     if not reader.row.all(cell => is_blank(cell)) { rows.push((reader.line, reader.row)) }
   }
-}
-
-spec fn is_layout_of(layout: Layout, header: [Text], known: [Str], optional: [Str]) -> Bool {
-  layout.copied.map(at => Int(at)) == copied_columns(header, known)
-    and layout.known.size == known.size
-    and (every at, place in layout.known {
-      if place is some(column) { column < header.size } else { optional.has(known[at]) }
-    })
-    and every column, heading in header {
-      name = unicode.name_key(heading)
-      (name != "" or layout.unnamed.has(column))
-        and every at in 0..known.size { (known[at] == name) == (layout.known[at] == column) }
-    }
-}
-
-fn find_columns(
-  line: Size,
-  header: [Text],
-  known: [Str],
-  reserved: [Str],
-  guarded: [Str],
-  optional: [Str],
-  edit mistakes: List<Mistake>,
-) -> Layout {
-  proved require not optional.has("")
-  claim if mistakes.is_empty() { is_layout_of(result, header, known, optional) }
-
-  var layout = Layout { known: [], copied: [], unnamed: [] }
-  var positions = Map<Text, Size>()
-  for at, heading in header {
-    invariant every key, column in positions {
-      column < at and unicode.name_key(header[column]) == key and key != ""
-    }
-
-    invariant if mistakes.is_empty() {
-      layout.copied.map(column => Int(column))
-        == range_list(0, at).filter(column => is_copied(header[column], known))
-    }
-
-    invariant if mistakes.is_empty() {
-      every column in 0..at {
-        key = unicode.name_key(header[column])
-        if key == "" { layout.unnamed.has(column) } else { positions.get(key) == column }
-      }
-    }
-
-    name = unicode.name_key(heading)
-    if name.is_empty() {
-      layout.unnamed.push(at)
-    } else if positions.has(name) {
-      mistakes.push(Mistake { line, message: "two columns are called \"{name}\"" })
-    } else if reserved.has(name) {
-      mistakes.push(Mistake {
-        line,
-        message: "rename the column \"{name}\", since the output has its own",
-      })
-    } else if resembled(name, guarded) is some(meant) {
-      mistakes.push(Mistake {
-        line,
-        message: "the column \"{heading}\" resembles \"{meant}\", but wouldn't be read as it;"
-          + " merge or rename it",
-      })
-    } else {
-      positions[name] = at
-      if not known.has(name) { layout.copied.push(at) }
-    }
-  }
-
-  spec was_clean = mistakes.is_empty()
-  for done, name in known {
-    invariant if mistakes.is_empty() {
-      was_clean and layout.known.size == done and every at in 0..done {
-        positions.get(known[at]) == layout.known[at]
-          and (positions.has(known[at]) or optional.has(known[at]))
-      }
-    }
-
-    if positions.has(name) or optional.has(name) {
-      layout.known.push(positions.get(name))
-    } else {
-      mistakes.push(Mistake { line, message: "there's no column called \"{name}\"" })
-    }
-  }
-
-  layout
-}
-
-// Which of `names` a heading's key isn't, but would be without its spaces, hyphens, underscores and
-// digits.
-fn resembled(key: Str, names: [Str]) -> Text? {
-  var bare = ""
-  for char in key.chars {
-    is_hyphen = char is '-' | '\u{2010}' | '\u{2011}'
-    if not (char.is_space() or is_hyphen or char is '_' | '0'..='9') { bare.push_char(char) }
-  }
-
-  if bare != key and names.has(bare) { bare } else { none }
 }
