@@ -20,6 +20,8 @@ pub data Format {
 fn Format.reads(self, name: Str) -> Bool { @columns.any(column => column.name == name) }
 
 fn Format.copies(self, name: Str) -> Bool {
+  claim result == (not @names().known.has(name) or @names().also_copied.has(name))
+
   not @reads(name) or @columns.any(column => column.name == name and column.is_also_copied)
 }
 

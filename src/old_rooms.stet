@@ -18,12 +18,30 @@ const room_format = Format {
   reserved: ["resources"],
 }
 
-// The claims' own list, which checks the one above.
+data RoomRow { line: Size, name: Str, blocks: Str, setup: Str, cleanup: Str, copied_cells: [Text] }
+
+fn rows_of(file: Sheet) -> List<RoomRow> {
+  claim are_rows_of(result, file)
+
+  file.rows.map(row => {
+    [name, blocks, setup, cleanup] = row.cells else panic("a row has a cell for each column")
+    RoomRow { line: row.line, name, blocks, setup, cleanup, copied_cells: row.copied_cells }
+  })
+}
+
+// These two say the same for the claims, which have their own copy so that they check the above.
 spec fn room_column_names() -> ColumnNames {
   ColumnNames {
     known: ["room", "blocks", "setup", "cleanup"],
     optional: ["setup", "cleanup"],
     also_copied: ["setup", "cleanup"],
+  }
+}
+
+spec fn are_rows_of(rows: [RoomRow], file: Sheet) -> Bool {
+  rows.size == file.rows.size and every at, row in rows {
+    file.rows[at].cells == [row.name, row.blocks, row.setup, row.cleanup]
+      and file.rows[at].copied_cells == row.copied_cells
   }
 }
 
@@ -53,9 +71,10 @@ pub fn RoomTable.find(self, name: Str) -> RoomId? {
 pub spec fn RoomTable.is_read_from(self, records: [List<Text>]) -> Bool {
   any file: Sheet {
     is_sheet_of(file, records, room_column_names())
-      and are_from(@rooms, file.rows)
-      and block_only_known_rooms(file.rows)
       and @copied_headings == file.copied_headings
+      and any rows: List<RoomRow> {
+        are_rows_of(rows, file) and are_from(@rooms, rows) and block_only_known_rooms(rows)
+      }
   }
 }
 
@@ -69,13 +88,13 @@ pub fn read_rooms(bytes: [u8]) -> RoomTable {
   }
 
   file = sheet.parse(bytes, room_format)
-  room_table_of(file.rows, file.copied_headings, file.headings_with_no_effect)
+  rows = rows_of(file)
+  room_table_of(rows, file.copied_headings, file.headings_with_no_effect)
 }
 
 // The row's list of blocked rooms has `name` somewhere between its semicolons.
-spec fn says_it_blocks(row: Row, name: Str) -> Bool {
-  row.cells is [_, blocks, _, _]
-    and any part in blocks.split(';').list() { is_spelling_of(part, name) }
+spec fn says_it_blocks(row: RoomRow, name: Str) -> Bool {
+  any part in row.blocks.split(';').list() { is_spelling_of(part, name) }
 }
 
 spec fn is_spelling_of(part: Str, name: Str) -> Bool {
@@ -84,13 +103,12 @@ spec fn is_spelling_of(part: Str, name: Str) -> Bool {
 
 // Each row is one room, in order, which has its row's minutes and blocks exactly the rooms that its
 // row names.
-spec fn are_from(rooms: [Room], rows: [Row]) -> Bool {
+spec fn are_from(rooms: [Room], rows: [RoomRow]) -> Bool {
   rooms.size == rows.size and every at, room in rooms {
-    rows[at].cells.size == 4
-      and rows[at].cells[0] == room.name
+    rows[at].name == room.name
       and rows[at].copied_cells == room.copied_cells
-      and says_minutes(rows[at].cells[2], room.setup, blank: 0)
-      and says_minutes(rows[at].cells[3], room.cleanup, blank: 0)
+      and says_minutes(rows[at].setup, room.setup, blank: 0)
+      and says_minutes(rows[at].cleanup, room.cleanup, blank: 0)
       and every other: RoomId {
         room.blocks.has(other)
           == (other < rooms.size and says_it_blocks(rows[at], rooms[other].name))
@@ -99,38 +117,33 @@ spec fn are_from(rooms: [Room], rows: [Row]) -> Bool {
 }
 
 // Each room has a name of its own, which a list of blocked rooms could spell.
-spec fn have_good_names(rows: [Row]) -> Bool {
+spec fn have_good_names(rows: [RoomRow]) -> Bool {
   every at, row in rows {
-    row.cells is [name, _, _, _] and name != "" and not name.has(';') and every earlier in 0..at {
-      rows[earlier].cells is [other, _, _, _] and not is_same_name(other, name)
-    }
+    row.name != ""
+      and not row.name.has(';')
+      and every earlier in 0..at { not is_same_name(rows[earlier].name, row.name) }
   }
 }
 
 // Every room that's said to be blocked has a row of its own.
-spec fn block_only_known_rooms(rows: [Row]) -> Bool {
+spec fn block_only_known_rooms(rows: [RoomRow]) -> Bool {
   every row in rows {
-    row.cells is [_, blocks, _, _] and every part in blocks.split(';').list() {
-      unicode.trim(part) == "" or any other in rows {
-        other.cells is [name, _, _, _] and is_spelling_of(part, name)
-      }
+    every part in row.blocks.split(';').list() {
+      unicode.trim(part) == "" or any other in rows { is_spelling_of(part, other.name) }
     }
   }
 }
 
-spec fn has_good_minutes(row: Row) -> Bool {
-  row.cells is [_, _, setup, cleanup]
-    and (any minutes: Minutes { says_minutes(setup, minutes, blank: 0) })
-    and any minutes: Minutes { says_minutes(cleanup, minutes, blank: 0) }
+spec fn has_good_minutes(row: RoomRow) -> Bool {
+  (any minutes: Minutes { says_minutes(row.setup, minutes, blank: 0) })
+    and any minutes: Minutes { says_minutes(row.cleanup, minutes, blank: 0) }
 }
 
 fn room_table_of(
-  rows: [Row],
+  rows: [RoomRow],
   copied_headings: [Text],
   headings_with_no_effect: [Text],
 ) -> RoomTable {
-  proved require every row in rows { row.cells.size == 4 }
-
   claim if succeeds {
     are_from(result.rooms, rows) and result.copied_headings == copied_headings
   }
@@ -147,52 +160,49 @@ fn room_table_of(
   for done, row in rows {
     invariant rooms.size == done
     invariant every at, room in rooms {
-      room.name == rows[at].cells[0]
+      room.name == rows[at].name
         and room.copied_cells == rows[at].copied_cells
-        and are_looked_up(room.blocks, rows[at].cells[1], ids)
+        and are_looked_up(room.blocks, rows[at].blocks, ids)
     }
 
     invariant if mistakes.is_empty() {
       every at, room in rooms {
-        says_minutes(rows[at].cells[2], room.setup, blank: 0)
-          and says_minutes(rows[at].cells[3], room.cleanup, blank: 0)
+        says_minutes(rows[at].setup, room.setup, blank: 0)
+          and says_minutes(rows[at].cleanup, room.cleanup, blank: 0)
       }
     }
 
     invariant mistakes.is_empty()
       == (have_good_names(rows) and every at in 0..done {
-        are_known(rows[at].cells[1], ids) and has_good_minutes(rows[at])
+        are_known(rows[at].blocks, ids) and has_good_minutes(rows[at])
       })
 
     blocks = blocked_rooms(row, ids, edit mistakes)
-    setup = room_minutes(row.line, "setup", row.cells[2], edit mistakes)
-    cleanup = room_minutes(row.line, "cleanup", row.cells[3], edit mistakes)
-    rooms.push(Room { name: row.cells[0], blocks, setup, cleanup, copied_cells: row.copied_cells })
+    setup = room_minutes(row.line, "setup", row.setup, edit mistakes)
+    cleanup = room_minutes(row.line, "cleanup", row.cleanup, edit mistakes)
+    rooms.push(Room { name: row.name, blocks, setup, cleanup, copied_cells: row.copied_cells })
   }
 
   refuse_if_any(mistakes)
   RoomTable { rooms, ids, copied_headings, headings_with_no_effect }
 }
 
-fn number_rooms(rows: [Row], edit mistakes: List<Mistake>) -> Map<Text, RoomId> {
-  proved require every row in rows { row.cells.size == 4 }
+fn number_rooms(rows: [RoomRow], edit mistakes: List<Mistake>) -> Map<Text, RoomId> {
   claim mistakes.is_empty() == (old mistakes.is_empty() and have_good_names(rows))
-  claim every key, id in result {
-    id < rows.size and unicode.name_key(rows[id].cells[0]) == key
-  }
+  claim every key, id in result { id < rows.size and unicode.name_key(rows[id].name) == key }
 
   claim if mistakes.is_empty() {
-    every id, row in rows { result.get(unicode.name_key(row.cells[0])) == id }
+    every id, row in rows { result.get(unicode.name_key(row.name)) == id }
   }
 
   var ids = Map<Text, RoomId>()
   for id, row in rows {
-    invariant every key, at in ids { at < id and unicode.name_key(rows[at].cells[0]) == key }
+    invariant every key, at in ids { at < id and unicode.name_key(rows[at].name) == key }
     invariant if mistakes.is_empty() {
-      every at in 0..id { ids.get(unicode.name_key(rows[at].cells[0])) == at }
+      every at in 0..id { ids.get(unicode.name_key(rows[at].name)) == at }
     }
 
-    name = row.cells[0]
+    name = row.name
     key = unicode.name_key(name)
     if name.is_empty() {
       mistakes.push(Mistake(row.line, "the room has no name"))
@@ -227,12 +237,15 @@ spec fn are_known(cell: Str, ids: Map<Text, RoomId>) -> Bool {
   every part in cell.split(';').list() { is_known(part, ids) }
 }
 
-fn blocked_rooms(row: Row, ids: Map<Text, RoomId>, edit mistakes: List<Mistake>) -> Set<RoomId> {
-  proved require row.cells.size == 4
-  claim are_looked_up(result, row.cells[1], ids)
-  claim mistakes.is_empty() == (old mistakes.is_empty() and are_known(row.cells[1], ids))
+fn blocked_rooms(
+  row: RoomRow,
+  ids: Map<Text, RoomId>,
+  edit mistakes: List<Mistake>,
+) -> Set<RoomId> {
+  claim are_looked_up(result, row.blocks, ids)
+  claim mistakes.is_empty() == (old mistakes.is_empty() and are_known(row.blocks, ids))
 
-  parts = row.cells[1].split(';').list()
+  parts = row.blocks.split(';').list()
   var blocks = Set<RoomId>()
   for done, part in parts {
     invariant every id: RoomId {
