@@ -10,7 +10,7 @@ import ./repeats { are_rising, count_due, is_due, max_dates }
 
 // A row's `repeat`, `until` and `except` cells, which nothing has checked yet. If `repeat` is
 // blank, the row is a single event.
-pub data DateRule { repeat: Text, until: Text, exceptions: Text }
+pub data DateRule { repeat: Str, until: Str, exceptions: Str }
 
 // Why a row can't be booked.
 pub data Problem { message: Text }

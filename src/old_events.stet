@@ -3,12 +3,12 @@ import ./bookings { Booking }
 import ./closed_days { ClosedDays }
 import ./event_dates { Booked }
 import ./event_rows {
-  are_booked_from, count_skipped, event_column_names, event_format, has_each_date, is_bookable,
-  is_booked_from,
+  EventRow, are_booked_from, are_rows_of, count_skipped, event_column_names, event_format,
+  has_each_date, is_bookable, is_booked_from,
 }
 import ./mistakes { refuse_if_any }
 import ./old_rooms { RoomTable }
-import ./sheet { Row, Sheet, is_sheet_of, records_in }
+import ./sheet { Sheet, is_sheet_of, records_in }
 import ./stray_quotes { are_single_rows }
 import ./unique_ids {
   booked_ids_differ, dates_add_no_duplicates, duplicate_booking_ids, duplicate_row_ids,
@@ -31,13 +31,16 @@ pub spec fn Schedule.is_read_from(
 ) -> Bool {
   any file: Sheet {
     is_sheet_of(file, records, event_column_names())
-      and are_booked_from(@bookings, file.rows, room_table, closed)
-      and (if @skipped is some(count) {
-        count == count_skipped(file.rows, closed)
-      } else {
-        closed.is_empty()
-      })
       and @copied_headings == file.copied_headings
+      and any rows: List<EventRow> {
+        are_rows_of(rows, file)
+          and are_booked_from(@bookings, rows, room_table, closed)
+          and if @skipped is some(count) {
+            count == count_skipped(rows, closed)
+          } else {
+            closed.is_empty()
+          }
+      }
   }
 }
 
@@ -79,7 +82,7 @@ pub fn read_events(
   // Naming the sheet that the first claim is about spares the prover a long search.
   prove records_in(bytes) is some(records) and is_sheet_of(file, records, event_column_names())
 
-  booked = book_all(file.rows, room_table, closed)
+  booked = book_all(event_rows.rows_of(file), room_table, closed)
   skipped = if closed.is_empty() { none } else { booked.skipped }
   Schedule {
     bookings: booked.bookings,
@@ -89,7 +92,7 @@ pub fn read_events(
   }
 }
 
-fn book_all(rows: [Row], room_table: RoomTable, closed: ClosedDays) -> Booked {
+fn book_all(rows: [EventRow], room_table: RoomTable, closed: ClosedDays) -> Booked {
   // No event is dropped or moved.
   claim if succeeds {
     are_booked_from(result.bookings, rows, room_table, closed)

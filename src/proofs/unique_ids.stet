@@ -1,14 +1,18 @@
 // Why the events are refused exactly when two bookings would have one id.
 part of unique_ids
 
-spec fn is_named_by(event: Event, row: Row, closed: ClosedDays) -> Bool {
-  calls_for(row, event.day(), closed)
+spec fn is_named_by(event: Event, row: EventRow, closed: ClosedDays) -> Bool {
+  is_planned_on(row, event.day(), closed)
     and event.id.bytes == planned_id(row, event.day())
-    and event.is_in_series == (date_rule_of(row).repeat != "")
-    and not row.cells.is_empty()
+    and event.is_in_series == (row.dates.repeat != "")
 }
 
-proof fn id_is_from_row(booking: Booking, row: Row, room_table: RoomTable, closed: ClosedDays) {
+proof fn id_is_from_row(
+  booking: Booking,
+  row: EventRow,
+  room_table: RoomTable,
+  closed: ClosedDays,
+) {
   require is_booked_from(booking, row, room_table, closed)
   claim is_named_by(booking.event, row, closed)
 }
@@ -16,7 +20,7 @@ proof fn id_is_from_row(booking: Booking, row: Row, room_table: RoomTable, close
 // Once the rows' ids differ, only bookings of different rows have to be compared.
 pub proof fn both_checks_are_enough(
   booked: [Booking],
-  rows: [Row],
+  rows: [EventRow],
   room_table: RoomTable,
   closed: ClosedDays,
 ) {
@@ -29,11 +33,11 @@ pub proof fn both_checks_are_enough(
     }
   } by {
     (a, b) = (booked[i].event, booked[j].event)
-    dates_have_own_ids(rows[a.row].cells[0], a.day(), b.day())
+    dates_have_own_ids(rows[a.row].id, a.day(), b.day())
   }
 }
 
-proof fn ids_differ(a: Event, row: Row, b: Event, other: Row, closed: ClosedDays) {
+proof fn ids_differ(a: Event, row: EventRow, b: Event, other: EventRow, closed: ClosedDays) {
   require is_named_by(a, row, closed), is_named_by(b, other, closed)
   require share_no_planned_id(row, other, closed)
   claim a.id != b.id
@@ -41,7 +45,7 @@ proof fn ids_differ(a: Event, row: Row, b: Event, other: Row, closed: ClosedDays
 
 proof fn booked_ids_differ_if_planned_do(
   booked: [Booking],
-  rows: [Row],
+  rows: [EventRow],
   room_table: RoomTable,
   closed: ClosedDays,
 ) {
@@ -54,21 +58,21 @@ proof fn booked_ids_differ_if_planned_do(
     (a, b) = (booked[i].event, booked[j].event)
     id_is_from_row(booked[i], rows[a.row], room_table, closed)
     id_is_from_row(booked[j], rows[b.row], room_table, closed)
-    dates_have_own_ids(rows[a.row].cells[0], a.day(), b.day())
+    dates_have_own_ids(rows[a.row].id, a.day(), b.day())
     if a.row < b.row { ids_differ(a, rows[a.row], b, rows[b.row], closed) }
   }
 }
 
 proof fn each_id_is_booked(
   booked: [Booking],
-  rows: [Row],
+  rows: [EventRow],
   at: Int,
   day: DayNumber,
   room_table: RoomTable,
   closed: ClosedDays,
 ) {
   require are_booked_from(booked, rows, room_table, closed)
-  require 0 <= at < rows.size and calls_for(rows[at], day, closed)
+  require 0 <= at < rows.size and is_planned_on(rows[at], day, closed)
   claim any booking in booked {
     booking.event.row == at and booking.event.id.bytes == planned_id(rows[at], day)
   }
@@ -80,7 +84,7 @@ proof fn each_id_is_booked(
 
 proof fn planned_ids_differ_if_booked_do(
   booked: [Booking],
-  rows: [Row],
+  rows: [EventRow],
   i: Int,
   j: Int,
   room_table: RoomTable,
@@ -93,7 +97,7 @@ proof fn planned_ids_differ_if_booked_do(
 
   prove every a: DayNumber {
     every b: DayNumber {
-      if calls_for(rows[i], a, closed) and calls_for(rows[j], b, closed) {
+      if is_planned_on(rows[i], a, closed) and is_planned_on(rows[j], b, closed) {
         planned_id(rows[i], a) != planned_id(rows[j], b)
       }
     }
@@ -105,7 +109,7 @@ proof fn planned_ids_differ_if_booked_do(
 
 pub proof fn booked_ids_differ_as_planned(
   booked: [Booking],
-  rows: [Row],
+  rows: [EventRow],
   room_table: RoomTable,
   closed: ClosedDays,
 ) {
