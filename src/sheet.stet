@@ -13,6 +13,9 @@ pub data Row {
 
 pub data Sheet { copied_headings: List<Text>, headings_with_no_effect: List<Text>, rows: List<Row> }
 
+// A header or a row as CSV sees it, with the line that it starts on.
+data Record { line: Size, cells: List<Text> }
+
 fn one_mistake(line: Size, message: Str) -> Mistakes {
   Mistakes { list: [Mistake { line, message }] }
 }
@@ -71,9 +74,11 @@ pub fn parse(bytes: [u8], format: Format) -> Sheet {
   }
 
   var mistakes = List<Mistake>()
-  lines = read_checked_records(decode(bytes), format.has_dates, edit mistakes)
-  prove records_in(bytes) == lines.map(row => row.1)
-  (header_line, header) = lines.first() else fail one_mistake(1, "the file has no header row")
+  var unread = read_checked_records(decode(bytes), format.has_dates, edit mistakes)
+  spec found = unread
+  prove records_in(bytes) == found.map(record => record.cells)
+  if unread.is_empty() { fail one_mistake(1, "the file has no header row") }
+  Record { line: header_line, cells: header } = unread.remove(0)
 
   // Mistakes in the header are listed alone, since it says how to read the rows.
   var header_mistakes = List<Mistake>()
@@ -91,12 +96,15 @@ pub fn parse(bytes: [u8], format: Format) -> Sheet {
     }
   }
 
+  // Taking the records frees each as its row is made, so that the file isn't held twice.
   var rows = List<Row>()
-  for done, (line, cells) in lines[1..] {
+  for done, record in take unread {
     invariant if mistakes.is_empty() {
-      rows.size == done and every at, row in rows { is_row_of(row, lines[at + 1].1, header, names) }
+      rows.size == done
+        and every at, row in rows { is_row_of(row, found[at + 1].cells, header, names) }
     }
 
+    Record { line, cells } = record
     if cells.size != header.size {
       message =
         "the row has {cells.size.with_noun("cell", "cells")}, but the header has {header.size}"
@@ -130,33 +138,33 @@ fn decode(bytes: [u8]) -> Str {
   fail one_mistake(at + 1, "the text isn't UTF-8; save the file as \"CSV UTF-8\"")
 }
 
-// Returns each record that isn't blank, with the line that it starts on, and checks those under the
-// header for stray quotes. That's done as they're read, since blank ones have to be checked too.
-fn read_checked_records(
-  text: Str,
-  has_dates: Bool,
-  edit mistakes: List<Mistake>,
-) -> List<(Size, List<Text>)> {
+// Returns each record that isn't blank, and checks those under the header for stray quotes. That's
+// done as they're read, since blank ones have to be checked too.
+fn read_checked_records(text: Str, has_dates: Bool, edit mistakes: List<Mistake>) -> List<Record> {
   claim if succeeds {
-    result.map(row => row.1) == csv.rows(text, ',').filter(cells => is_filled(cells))
+    result.map(record => record.cells) == csv.rows(text, ',').filter(cells => is_filled(cells))
   }
 
-  claim if succeeds and mistakes.is_empty() { are_single_rows(result.map(row => row.1), has_dates) }
+  claim if succeeds and mistakes.is_empty() {
+    are_single_rows(result.map(record => record.cells), has_dates)
+  }
 
-  var reader = csv.reader(text, ','), rows = List<(Size, List<Text>)>()
+  var reader = csv.reader(text, ','), rows = List<Record>()
 
   // The records that have been seen, and those that the reader has left, make up the whole text.
   spec var seen = List<List<Text>>()
   spec whole = reader.remaining()
   spec records = csv.table_of(whole, ',')
   loop {
-    invariant rows.map(row => row.1) == seen.filter(cells => is_filled(cells))
+    invariant rows.map(record => record.cells) == seen.filter(cells => is_filled(cells))
     invariant seen.size <= records.size and csv.has_same_cells(seen, records[..seen.size])
     invariant records[seen.size..] == csv.table_of(reader.remaining(), ',')
     invariant csv.is_table(whole, ',', reader.max_cells)
       == csv.is_table(reader.remaining(), ',', reader.max_cells)
     invariant if mistakes.is_empty() {
-      every at in 1..rows.size { not is_run_together(rows[at].1, rows[0].1, has_dates) }
+      every at in 1..rows.size {
+        not is_run_together(rows[at].cells, rows[0].cells, has_dates)
+      }
     }
 
     has_row = reader.next() catch e { fail one_mistake(e.line, "{e.kind.message()}") }
@@ -165,11 +173,13 @@ fn read_checked_records(
       return rows
     }
 
-    if rows.first() is some((_, header)) {
-      stray_quotes.check_row(reader.line, reader.row, header, has_dates, edit mistakes)
+    if rows.first() is some(header) {
+      stray_quotes.check_row(reader.line, reader.row, header.cells, has_dates, edit mistakes)
     }
 
     spec seen += [reader.row]
-    if not reader.row.all(cell => is_blank(cell)) { rows.push((reader.line, reader.row)) }
+    if not reader.row.all(cell => is_blank(cell)) {
+      rows.push(Record { line: reader.line, cells: reader.row })
+    }
   }
 }
