@@ -17,20 +17,25 @@ pub data Format {
   has_dates: Bool = false,    // whether every row has a date, for the rule on stray quotes
 }
 
-fn Format.reads(self, name: Str) -> Bool { @columns.any(column => column.name == name) }
+fn Format.reads(self, name: Str) -> Bool {
+  claim result == @names().known.has(name)
 
-fn Format.copies(self, name: Str) -> Bool {
-  claim result == (not @names().known.has(name) or @names().also_copied.has(name))
-
-  not @reads(name) or @columns.any(column => column.name == name and column.is_also_copied)
+  @columns.any(column => column.name == name)
 }
 
-// The headings of the columns that are only copied.
-pub fn Format.headings_with_no_effect(self, header: [Text]) -> List<Text> {
-  header.filter(heading => {
-    name = unicode.name_key(heading)
-    not name.is_empty() and not @reads(name)
-  })
+fn Format.also_copies(self, name: Str) -> Bool {
+  claim result == @names().also_copied.has(name)
+
+  @columns.any(column => column.is_also_copied and column.name == name)
+}
+
+fn Format.guards(self, name: Str) -> Bool {
+  @columns.any(column => column.is_guarded and column.name == name)
+}
+
+// Those of a file's copied columns that aren't read too.
+pub fn Format.columns_with_no_effect(self, copied_headings: [Text]) -> List<Text> {
+  copied_headings.filter(heading => not @reads(unicode.name_key(heading)))
 }
 
 // How claims speak of a file's columns. Each file's claims write these out, apart from its Format,
@@ -76,6 +81,7 @@ spec fn is_layout_of(layout: Layout, header: [Text], names: ColumnNames) -> Bool
     }
 }
 
+// Adds a mistake for each heading that the file can't have, and for each that it lacks.
 pub fn find_columns(
   line: Size,
   header: [Text],
@@ -122,7 +128,7 @@ pub fn find_columns(
       })
     } else {
       positions[name] = at
-      if format.copies(name) { layout.copied.push(at) }
+      if not format.reads(name) or format.also_copies(name) { layout.copied.push(at) }
     }
   }
 
@@ -154,6 +160,5 @@ fn Format.resembled_column(self, key: Str) -> Text? {
     if not (char.is_space() or is_hyphen or char is '_' | '0'..='9') { bare.push_char(char) }
   }
 
-  is_guarded = @columns.any(column => column.name == bare and column.is_guarded)
-  if bare != key and is_guarded { bare } else { none }
+  if bare != key and @guards(bare) { bare } else { none }
 }

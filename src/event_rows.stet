@@ -1,4 +1,4 @@
-// Reads one row of the events file, and says which bookings a row stands for.
+// The columns of the events file, and how one of its rows becomes bookings.
 import time { DayNumber }
 import ./bookings { Booking, Event, Span }
 import ./closed_days { ClosedDays }
@@ -54,7 +54,8 @@ pub fn rows_of(file: Sheet) -> List<EventRow> {
   })
 }
 
-// These two say the same for the claims, which have their own copy so that they check the above.
+// These two are the claims' own account of the columns. They're kept apart from the Format and from
+// `rows_of`, so that a slip in either fails a proof.
 pub spec fn event_column_names() -> ColumnNames {
   ColumnNames {
     known: ["id", "title", "room", "start", "end", "setup", "cleanup", "repeat", "until", "except"],

@@ -17,9 +17,8 @@ import ./unique_ids {
 
 pub data Schedule {
   bookings: List<Booking>,
-  copied_headings: List<Text>,
-  headings_with_no_effect: List<Text>,
-  skipped: Size?,  // how many more would have been on closed days, or none if no day is closed
+  copied_headings: List<Text>,  // none of these columns has an effect
+  skipped: Size?,               // how many dates were closed, or none without --closed
 }
 
 // The schedule has the bookings of each of the file's records after the header, in order.
@@ -84,12 +83,7 @@ pub fn read_events(
 
   booked = book_all(event_rows.rows_of(file), room_table, closed)
   skipped = if closed.is_empty() { none } else { booked.skipped }
-  Schedule {
-    bookings: booked.bookings,
-    copied_headings: file.copied_headings,
-    headings_with_no_effect: file.headings_with_no_effect,
-    skipped,
-  }
+  Schedule { bookings: booked.bookings, copied_headings: file.copied_headings, skipped }
 }
 
 fn book_all(rows: [EventRow], room_table: RoomTable, closed: ClosedDays) -> Booked {

@@ -4,7 +4,7 @@ import ./columns { Column, ColumnNames, Format }
 import ./minutes { read_minutes, says_minutes }
 import ./mistakes { Mistake, refuse_if_any }
 import ./rooms { Room, RoomId }
-import ./sheet { Row, Sheet, is_sheet_of, records_in }
+import ./sheet { Sheet, is_sheet_of, records_in }
 import ./stray_quotes { are_single_rows }
 import ./wall_clock { Minutes }
 
@@ -18,6 +18,7 @@ const room_format = Format {
   reserved: ["resources"],
 }
 
+// A row's cells by name, before their values are checked.
 data RoomRow { line: Size, name: Str, blocks: Str, setup: Str, cleanup: Str, copied_cells: [Text] }
 
 fn rows_of(file: Sheet) -> List<RoomRow> {
@@ -29,7 +30,8 @@ fn rows_of(file: Sheet) -> List<RoomRow> {
   })
 }
 
-// These two say the same for the claims, which have their own copy so that they check the above.
+// These two are the claims' own account of the columns. They're kept apart from the Format and from
+// `rows_of`, so that a slip in either fails a proof.
 spec fn room_column_names() -> ColumnNames {
   ColumnNames {
     known: ["room", "blocks", "setup", "cleanup"],
@@ -48,7 +50,6 @@ spec fn are_rows_of(rows: [RoomRow], file: Sheet) -> Bool {
 pub type RoomTable {
   pub readonly rooms: List<Room>,
   pub readonly copied_headings: List<Text>,
-  pub readonly headings_with_no_effect: List<Text>,
   ids: Map<Text, RoomId>,  // by the key of each room's name
 }
   // The index has each room under its name, and nothing else.
@@ -65,6 +66,10 @@ pub fn RoomTable.find(self, name: Str) -> RoomId? {
   }
 
   @ids.get(unicode.name_key(name))
+}
+
+pub fn RoomTable.columns_with_no_effect(self) -> List<Text> {
+  room_format.columns_with_no_effect(@copied_headings)
 }
 
 // The table has all that the file's records say, and nothing else.
@@ -88,8 +93,7 @@ pub fn read_rooms(bytes: [u8]) -> RoomTable {
   }
 
   file = sheet.parse(bytes, room_format)
-  rows = rows_of(file)
-  room_table_of(rows, file.copied_headings, file.headings_with_no_effect)
+  room_table_of(rows_of(file), file.copied_headings)
 }
 
 // The row's list of blocked rooms has `name` somewhere between its semicolons.
@@ -139,11 +143,7 @@ spec fn has_good_minutes(row: RoomRow) -> Bool {
     and any minutes: Minutes { says_minutes(row.cleanup, minutes, blank: 0) }
 }
 
-fn room_table_of(
-  rows: [RoomRow],
-  copied_headings: [Text],
-  headings_with_no_effect: [Text],
-) -> RoomTable {
+fn room_table_of(rows: [RoomRow], copied_headings: [Text]) -> RoomTable {
   claim if succeeds {
     are_from(result.rooms, rows) and result.copied_headings == copied_headings
   }
@@ -154,6 +154,7 @@ fn room_table_of(
       and every row in rows { has_good_minutes(row) })
 
   var rooms = List<Room>(), mistakes = List<Mistake>()
+  rooms.reserve(rows.size)
 
   // A room can block one that's further down, so all of the names come first.
   ids = number_rooms(rows, edit mistakes)
@@ -184,7 +185,7 @@ fn room_table_of(
   }
 
   refuse_if_any(mistakes)
-  RoomTable { rooms, ids, copied_headings, headings_with_no_effect }
+  RoomTable { rooms, ids, copied_headings }
 }
 
 fn number_rooms(rows: [RoomRow], edit mistakes: List<Mistake>) -> Map<Text, RoomId> {

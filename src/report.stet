@@ -27,8 +27,8 @@ pub fn write<E>(
   add(line("Resources: {converted.plan.resource_count}"))
   add(line("Bookings: {bookings.size}"))
   if schedule.skipped is some(count) { add(line("Skipped on closed days: {count}")) }
-  add(no_effect_line("Room", room_table.headings_with_no_effect))
-  add(no_effect_line("Event", schedule.headings_with_no_effect))
+  add(no_effect_line("Room", room_table.columns_with_no_effect()))
+  add(no_effect_line("Event", schedule.copied_headings))
 
   add("\nOne-way restrictions, which the new system won't enforce: {converted.one_way.size}\n")
   for restriction in converted.one_way {

@@ -11,7 +11,7 @@ pub data Row {
   copied_cells: List<Text>,  // one for each other column, as it was written
 }
 
-pub data Sheet { copied_headings: List<Text>, headings_with_no_effect: List<Text>, rows: List<Row> }
+pub data Sheet { copied_headings: List<Text>, rows: List<Row> }
 
 // A header or a row as CSV sees it, with the line that it starts on.
 data Record { line: Size, cells: List<Text> }
@@ -122,11 +122,7 @@ pub fn parse(bytes: [u8], format: Format) -> Sheet {
   }
 
   refuse_if_any(mistakes)
-  Sheet {
-    copied_headings: layout.copied.map(at => header[at]),
-    headings_with_no_effect: format.headings_with_no_effect(header),
-    rows,
-  }
+  Sheet { copied_headings: layout.copied.map(at => header[at]), rows }
 }
 
 fn is_blank(cell: Str) -> Bool { unicode.trim(cell).is_empty() }

@@ -11,7 +11,6 @@ test "a spreadsheet's export is read, whatever the order and case of its columns
   text = "\u{feff}Note, B ,A,\r\n,,,\r\n\" two\nlines\", 2\u{a0},1,\r\n\r\n,4,3,"
   expect parse(text, a_and_b) == Sheet {
     copied_headings: ["Note"],
-    headings_with_no_effect: ["Note"],
     rows: [
       Row { line: 3, cells: ["1", "2"], copied_cells: [" two\nlines"] },
       Row { line: 6, cells: ["3", "4"], copied_cells: [""] },
@@ -30,7 +29,6 @@ test "an optional column isn't copied, and is blank if it's missing" {
 
   expect parse(" C ,note,a\n 3 , x ,1\n", format) == Sheet {
     copied_headings: ["note"],
-    headings_with_no_effect: ["note"],
     rows: [Row { line: 2, cells: ["1", "", "3"], copied_cells: [" x "] }],
   }
 
@@ -41,9 +39,10 @@ test "a column that's both read and copied keeps its place and its spaces in the
   format = Format { columns: [Column { name: "a", is_also_copied: true }] }
   expect parse("x, A ,y\n1, 2 ,3\n", format) == Sheet {
     copied_headings: ["x", " A ", "y"],
-    headings_with_no_effect: ["x", "y"],
     rows: [Row { line: 2, cells: ["2"], copied_cells: ["1", " 2 ", "3"] }],
   }
+
+  expect format.columns_with_no_effect(["x", " A ", "y"]) == ["x", "y"]
 }
 
 test "each mistake in the header is named" {

@@ -7,7 +7,7 @@ part proofs/unique_ids
 import time { DayNumber }
 import ./bookings { Booking, Event, dated_id, dates_have_own_ids }
 import ./closed_days { ClosedDays }
-import ./event_rows { EventRow, are_booked_from, is_planned_on, is_booked_from }
+import ./event_rows { EventRow, are_booked_from, is_booked_from, is_planned_on }
 import ./mistakes { Mistake }
 import ./old_rooms { RoomTable }
 
