@@ -1,22 +1,89 @@
 # Room conflicts
 
-`room-conflicts` moves a library's calendar from a system that lists which rooms block each other
-to one that only notices bookings of the same resource. It derives resources that reproduce the old
-conflicts, folds setup and cleanup into each booking's reserved time, and reports what a person has
-to look at. It never moves or drops an event.
+`room-conflicts` moves a library's calendar to a new booking system. The old system has a table of
+which rooms block each other, such as a hall and either of its halves. The new one only notices a
+clash when two bookings use the same resource.
 
-## Running it
+The command works out shared resources that reproduce the old conflicts, and adds setup and cleanup
+to the time that each event reserves. It writes the rooms and bookings to import, and reports what a
+person has to look at. It leaves clashing events where they are.
 
-    stet build
-    tmp/main example/rooms.csv example/events.csv                 # only prints the report
-    tmp/main example/rooms.csv example/events.csv --out tmp/new   # also writes the files
+## Converting a calendar
 
-example/converted/ has what that writes. Part of its report:
+Run `stet build` to make the program, which is `tmp/main`. It reads a table of rooms and a file of
+events. Here, a hall can be divided into East and West:
+
+    $ cat example/hall/rooms.csv
+    room,blocks
+    Hall,East;West
+    East,Hall
+    West,Hall
+    $ cat example/hall/events.csv
+    id,title,room,start,end,setup,cleanup
+    1,Chess,East,2027-03-04 10:00,2027-03-04 11:00,,15
+    2,Knitting,West,2027-03-04 10:00,2027-03-04 11:00,,
+    3,Talk,Hall,2027-03-04 11:30,2027-03-04 13:00,30,
+
+This command converts them into a new folder, and prints the report. Without `--out`, it only prints
+the report.
+
+    $ tmp/main example/hall/rooms.csv example/hall/events.csv --out tmp/new
+    Rooms: 3
+    Resources: 2
+    Bookings: 3
+
+    One-way restrictions, which the new system won't enforce: 0
 
     Clashes newly exposed by setup and cleanup: 1
-      E1 and E3 overlap 2027-03-04 11:45 to 12:15
-        E1 "Tax help" in East half, 2027-03-04 10:00 to 12:00, setup 15 min, cleanup 15 min
-        E3 "Author talk, with signing" in Whole hall, 2027-03-04 12:30 to 14:00, setup 45 min, cleanup 30 min
+      1 and 3 overlap 2027-03-04 11:00 to 11:15
+        1 "Chess" in East, 2027-03-04 10:00 to 11:00, setup 0 min, cleanup 15 min
+        3 "Talk" in Hall, 2027-03-04 11:30 to 13:00, setup 30 min, cleanup 0 min
+
+    Clashes that were already in the advertised times: 0
+
+    Overlaps across a one-way restriction, which the new system won't notice: 0
+
+The talk's setup begins before the chess club has cleaned up, which the old calendar didn't show.
+
+The hall shares one resource with each half. So a booking of the hall clashes with a booking of
+either, but the two halves can be used at once:
+
+    $ cat tmp/new/resources.csv
+    resource,rooms
+    R1,Hall;East
+    R2,Hall;West
+    $ cat tmp/new/rooms.csv
+    room,resources
+    Hall,R1;R2
+    East,R1
+    West,R2
+
+Each booking keeps its advertised times, and gains a reserved time and its room's resources:
+
+    $ cat tmp/new/bookings.csv
+    id,title,room,start,end,reserved_start,reserved_end,resources
+    1,Chess,East,2027-03-04 10:00,2027-03-04 11:00,2027-03-04 10:00,2027-03-04 11:15,R1
+    2,Knitting,West,2027-03-04 10:00,2027-03-04 11:00,2027-03-04 10:00,2027-03-04 11:00,R2
+    3,Talk,Hall,2027-03-04 11:30,2027-03-04 13:00,2027-03-04 11:00,2027-03-04 13:00,R1;R2
+
+The folder example/ has a larger calendar too, and example/converted/ has what that one becomes.
+
+## What it writes
+
+The folder gets those three CSV files, and a copy of the report in report.txt. Bookings are in order
+of row, and then of date. The files are for importing, so a cell such as `=1+1` is written as it is,
+and a spreadsheet may take it for a formula.
+
+The report has four lists to review:
+
+- A **one-way restriction** is a room that blocks another, which doesn't block it back. Shared
+  resources can't express that.
+- A **newly exposed clash** is between two bookings that only overlap once setup and cleanup are added.
+- A clash that was **already in the advertised times** was in the old calendar too.
+- An **overlap across a one-way restriction** isn't a clash, so the new system won't notice it.
+
+The folder has to be a new one, or an empty one that you own. Give it by its own name, and not as `.`
+or by a link. An empty one is replaced by a new one, so it doesn't keep its group or access list.
 
 | Exit code | Meaning |
 |-|-|
@@ -27,9 +94,9 @@ example/converted/ has what that writes. Part of its report:
 
 ## What it reads
 
-Two comma-separated UTF-8 files, each with a header row and these columns, in any order. Only a
-room's `setup` and `cleanup`, and an event's `repeat`, `until` and `except`, may be left out. Any
-other column is copied to the output.
+Both files are comma-separated UTF-8, with a header row and these columns in any order. Only a room's
+`setup` and `cleanup`, and an event's `repeat`, `until` and `except`, may be left out. Any other
+column is copied to the output.
 
 | File | Column | Holds |
 |-|-|-|
@@ -41,15 +108,70 @@ other column is copied to the output.
 | | `setup`, `cleanup` | Whole minutes before and after. A blank takes the room's. A number stands, even if it's 0 or less than the room's. |
 | | `repeat`, `until`, `except` | Blank for a single event. For a series, see below. They aren't copied. |
 
+## Repeating events
+
+A row that has something under `repeat` is a series:
+
+    $ cat example/hall/series.csv
+    id,title,room,start,end,setup,cleanup,repeat,until,except
+    S,Story time,Hall,2027-03-04 10:00,2027-03-04 11:00,,30,weekly,2027-04-01,2027-03-18
+    C,Chess,East,2027-03-04 11:00,2027-03-04 12:00,,,every 2 weeks,2027-04-01,
+
+Story time becomes four bookings, from `S@2027-03-04` to `S@2027-04-01`. Each has the row's time of
+day, length, title, room, setup, cleanup and copied cells.
+
+| `repeat`, in any case | Its dates, from that of `start` |
+|-|-|
+| `daily`, `weekly` | Every day, or every seventh. |
+| `every 2 weeks` | Any number of weeks apart, from 1 to 52. |
+| `monthly` | The same day of each month. A month without that day is skipped. |
+| `last Friday` | That day of each month, which the start has to be. It may be the `first`, `second`, `third`, `fourth` or `last` of any weekday. |
+
+`until` is the last date on which a booking may be advertised to start, and every series needs one.
+`except` lists dates of the series to leave out, separated by semicolons. A series may have up to
+2,000 dates before exceptions, and needs at least one after them. No two bookings may have one id.
+
+Within each list, the report gathers the pairs that come from the same rows. Its headings still
+count every pair.
+
+    $ tmp/main example/hall/rooms.csv example/hall/series.csv | grep -A 4 newly
+    Clashes newly exposed by setup and cleanup: 2
+      S@2027-03-04 and C@2027-03-04 overlap 2027-03-04 11:00 to 11:30
+        S@2027-03-04 "Story time" in Hall, 2027-03-04 10:00 to 11:00, setup 0 min, cleanup 30 min
+        C@2027-03-04 "Chess" in East, 2027-03-04 11:00 to 12:00, setup 0 min, cleanup 0 min
+        also S@2027-04-01 and C@2027-04-01 overlap 2027-04-01 11:00 to 11:30
+
+## Closed days
+
+With `--closed`, every series skips the days when the library is closed:
+
+    $ tmp/main example/hall/rooms.csv example/hall/series.csv --closed 2027-03-04,2027-03-29..2027-04-02 | grep -A 1 Bookings
+    Bookings: 3
+    Skipped on closed days: 4
+
+Each entry is a date, or a range that includes both of its ends. Entries may be in any order, repeat
+or overlap, and the option may be given more than once. A blank entry, one that isn't a date or a
+range, and a range that ends before it starts are mistakes.
+
+What counts is the date of the advertised start, so setup, cleanup or a late end may still reach into
+a closed day. The limit of 2,000 dates is counted before any is skipped. The report counts the skipped
+dates that weren't already in `except`, and they aren't something to review.
+
+A whole row is never skipped. A single event on a closed date, or a series with no open date left, is
+a mistake on its line, so move or remove it.
+
+## Headings that are nearly right
+
 The room table is refused if a heading isn't `blocks`, `setup` or `cleanup`, but would be without its
 spaces, hyphens, underscores and digits 0 to 9, in any case. So `blocks 2`, `Set up` and `clean-up`
 are refused. The events file has the same rule for `repeat`, `until` and `except`. That's the only
-check: any other heading, such as `setup notes`, `setup (min)`, `repeats`, `exceptions` or a
-misspelled `claenup`, is copied with no effect. The report names those columns, after `Bookings:` and
-any `Skipped on closed days:`, so look there for one that was meant to match:
+such check: a heading such as `setup (min)`, `repeats`, `exceptions` or a misspelled `claenup` is
+copied with no effect. The report names those columns after its totals, so look there for one that
+was meant to match:
 
-    Room columns with no effect: "setup (min)", "floor"
-    Event columns with no effect: "exceptions"
+    $ tmp/main example/rooms.csv example/events.csv | grep 'no effect'
+    Room columns with no effect: "seats"
+    Event columns with no effect: "contact"
 
 Each line has all of that file's copied columns, even unfilled ones, apart from a room's `setup` and
 `cleanup`. They're in the file's order, as they were written. A line with none is left out, and they
@@ -72,151 +194,52 @@ A row can still be missed, with no warning, if it lacks a comma, or is an event'
 quote in the header can hide a row too, if it puts no comma in a heading. The report then shows that
 heading as a column with no effect.
 
-## Repeating events
-
-    id,title,room,start,end,setup,cleanup,repeat,until,except
-    S1,Story time,Hall,2027-03-04 10:00,2027-03-04 11:00,,,weekly,2027-04-01,2027-03-18
-
-That row becomes four bookings, from `S1@2027-03-04` to `S1@2027-04-01`. Each has the row's time of
-day, length, title, room, setup, cleanup and copied cells.
-
-| `repeat`, in any case | Its dates, from that of `start` |
-|-|-|
-| `daily`, `weekly` | Every day, or every seventh. |
-| `every 2 weeks` | Any number of weeks apart, from 1 to 52. |
-| `monthly` | The same day of each month. A month without that day is skipped. |
-| `last Friday` | That day of each month, which the start has to be. It may be the `first`, `second`, `third`, `fourth` or `last` of any weekday. |
-
-`until` is the last date on which a booking may be advertised to start, and every series needs one.
-`except` lists dates of the series to leave out, separated by semicolons. A series may have up to
-2,000 dates before exceptions, and needs at least one after them. No two bookings may have one id.
-
-Within each list, the report gathers the pairs that come from the same rows. Its headings still
-count every pair.
-
-    Clashes newly exposed by setup and cleanup: 2
-      S1@2027-03-04 and C@2027-03-04 overlap 2027-03-04 11:00 to 11:30
-        S1@2027-03-04 "Story time" in Hall, 2027-03-04 10:00 to 11:00, setup 30 min, cleanup 30 min
-        C@2027-03-04 "Chess" in East, 2027-03-04 11:00 to 12:00, setup 0 min, cleanup 0 min
-        also S1@2027-03-11 and C@2027-03-11 overlap 2027-03-11 11:00 to 11:30
-
-## Closed days
-
-    tmp/main rooms.csv events.csv --closed 2027-11-25,2027-12-24..2027-12-31
-
-Each entry is a date, or a range that includes both of its ends. Entries may be in any order, repeat
-or overlap, and the option may be given more than once. A blank entry, one that isn't a date or a
-range, and a range that ends before it starts are mistakes.
-
-A series skips a closed date as it does an excepted one. What counts is the date of the advertised
-start, so setup, cleanup or a late end may still reach into a closed day. The limit of 2,000 dates is
-counted before any is skipped. After `Bookings:`, the report counts the skipped dates that weren't
-already in `except`. They aren't something to review.
-
-    Skipped on closed days: 3
-
-A whole row is never skipped. A single event on a closed date, or a series with no open date left, is
-a mistake on its line, so move or remove it.
-
-## What it writes
-
-The folder has to be a new one, or an empty one that you own. It has to be named by its own name, not
-as `.` or by a link. An empty one is replaced by a new one, so it doesn't keep its group or access list.
-
-| File | Has |
-|-|-|
-| resources.csv | Each resource (R1, R2, …) and the rooms that use it. |
-| rooms.csv | Each room and the resources that a booking of it takes. |
-| bookings.csv | Each booking, in order of row and then of date, with `reserved_start`, `reserved_end` and `resources`. |
-| report.txt | The printed report: columns with no effect, one-way restrictions, newly exposed clashes, clashes that were already in the advertised times, and bookings that overlap across a one-way restriction. |
-
-The CSV files are for importing, so cells aren't guarded against a spreadsheet taking them for formulas.
-
 ## How it's checked
 
-**Proved about reading:**
-- If a file is accepted, no row is lost unless it's blank, and each cell goes where its heading says.
-  That's proved for the rows as CSV sees them. A line between stray quotes isn't one of those, and
-  can be lost: see "Stray quotes".
-- A row's text is judged to be two rows exactly when it can be cut as "Stray quotes" says, and an
-  accepted file has no such row under its header. That's only tested for a row whose cells are blank.
-- Each row of the table becomes one room, in order, which blocks exactly the rooms that the row names,
-  and has the row's setup and cleanup, or none where the cell is blank or the column isn't there.
-- Each single event's row becomes one booking, with that row's id, title, room, advertised times,
-  setup, cleanup and copied cells. Where its setup or its cleanup is blank, it has that of its own
-  room. A missing `repeat`, `until` or `except` counts as blank, and those three aren't copied.
-- A series becomes exactly one booking for each of its dates that isn't excepted or closed. Each is
-  what the single event would be, with the same time of day and length, but on that date and with `@`
-  and the date after its id. Reading the words in `repeat` is only tested.
-- `--closed` is accepted exactly when each entry is a date, or a range that doesn't end before it
-  starts. Those days count as closed, and no others.
-- No booking is advertised to start on a closed date. A series' date is counted as skipped exactly
-  when it's closed and isn't excepted.
-- Bookings are in order of row and then of date, every row has at least one, and no two have the
-  same id.
-- A time is accepted exactly when it shows a real date and time in one of the allowed forms, and
-  it's read as the time that it shows.
-- When the rows' values are checked, they're refused only if a room's name, a blocked room, an id, an
-  event's room, a time, a number of minutes, `repeat`, `until` or `except` breaks a rule.
-- A series is refused if it has more than 2,000 dates or none left, if its start doesn't fit `repeat`,
-  or if `except` lists a date that isn't the series'. A single event is refused on a closed date.
+`stet prove` checks the proofs, which cover every input. `stet test --scripts` runs the tests,
+including the examples on this page.
 
-**Proved about converting:**
+**The three promises of SPEC.md are proved,** for the rooms and events that were read:
+
 - Two different rooms share a resource exactly when the table says that they block each other both
-  ways, and every room has a resource.
-- The restrictions found to be one-way are exactly those that are. Each is found once, in the order
-  of the table's rows.
-- A booking reserves exactly its advertised time plus its setup and cleanup.
-- Two bookings are found to clash exactly when their reserved times overlap, and they're in one room
-  or in rooms that block each other both ways. The clash is newly exposed exactly when their
-  advertised times don't overlap.
-- No overlap is missed where either room blocks the other, even one way, and none is made up.
-- No pair of bookings is found twice. Pairs are in order of their earlier reserved start, until the
-  report gathers those from the same rows.
+  ways. Every room has a resource, and exactly the one-way restrictions are found as such.
+- Advertised times never change. A booking has its row's times, on each date if it's a series, and
+  reserves exactly those plus its setup and cleanup.
+- Two bookings are found to clash exactly when their reserved times overlap, in one room or in rooms
+  that share a resource. Neither is moved or dropped. Each clash, and each overlap across a one-way
+  restriction, is found once and as the right kind. That the report prints them is only tested.
 
-**Proved about writing:**
-- The texts made for rooms.csv and bookings.csv read back as a header and one row for each room or
-  booking, in order, with the right value in each column. Two rows name a resource in common exactly
-  when their rooms share one.
-- Saving starts only after both files are accepted, and is given just what was read and converted.
-  Nothing else writes a file. A run with `--out` can't finish unless saving ran and reported no
-  error. That the texts then reach the disk is only tested.
-- The code that writes the report is given all that was read and found, with or without `--out`.
-- Gathering the pairs that come from the same rows loses none, and repeats none.
-- A run that finishes is judged to have nothing to review exactly when nothing was found.
+**These are proved too:**
 
-**Where the proofs stop:** they say nothing about a run that panics or runs out of memory. They take
-the word of Stet's libraries for what CSV and dates are, what counts as a space, and which two names
-are the same.
+- If the files are accepted, each filled row under a header becomes one room, one booking or a series,
+  with all that its cells say. No two bookings have the same id.
+- A series has exactly one booking for each of its dates that isn't excepted or closed. No booking is
+  advertised to start on a day that `--closed` lists.
+- A row's values, and the entries of `--closed`, are refused exactly when they break a rule.
+- An accepted file has no filled row that could be cut in two, as "Stray quotes" describes.
+- The texts made for rooms.csv and bookings.csv read back as the rooms and bookings that were converted.
+- Nothing is saved unless both files were accepted. A run that finishes is judged to have nothing to
+  review exactly when nothing was found.
 
-**Only tested:**
-- The report's text, including its counts, that it prints all that was found, which pairs it gathers
-  and in what order, and the order of the one-way restrictions within one row.
-- That the report names every copied column that had no effect, and no other.
-- Which words `repeat` takes and what they mean, including how many weeks and which weekday.
-- Reading the command line, including that each use of `--closed` counts.
-- resources.csv, and that resources are few.
-- That a good file gets past the checks of its header, shape and quotes, and the words and line
-  numbers of mistakes.
-- That a heading is refused if it's repeated or reserved, or only resembles `blocks`, `setup` or
-  `cleanup` in the room table, or `repeat`, `until` or `except` among the events.
-- That the rule for stray quotes is enough: however many there are under the header, they never run
-  two rows together, if each has all of its commas and, for an event, a date.
-- That a heading with both a line break and a comma is refused.
-- That the named files are the ones read, that each text is saved under the right name, that a failed
-  save is reported, and the exit code that the command ends with.
-- That `--out` refuses `.`, a link to a folder and another user's folder, and what it says.
-- That the folder appears whole or not at all and replaces no file, with simulated crashes, disk
-  faults and two runs at once.
+**These are only tested:**
 
-The command's files and its whole report are compared with a slow model on generated calendars of 5
-rooms and up to 12 events. Those cross midnights, leap days and new years, have seconds, take minutes
-from rooms and from events, and are typed with their columns in any order and with copied ones among
-them. They're drawn with and without series, of each kind and with exceptions, and with and without
-closed days. A script converts 201,600 events in 300 rooms, which takes about half a second and 180 MB.
-It also puts them all between two ditto marks.
-Another converts 100 series of 2,000 dates, and compares its bookings and pairs with those of the same
-calendar typed row by row. It also checks that closing days takes out just their bookings.
+- The report has the right words, counts, order and groups, and names the columns with no effect.
+- The command line and the words in `repeat` mean what this page says, the named files are the ones
+  read, and the command ends with the right exit code.
+- Good files pass the checks of headings, shape and quotes, and bad headings don't. Each mistake has
+  the right words and line.
+- The rule for stray quotes is enough to keep rows apart, within the limits given above.
+- resources.csv is right, and resources are few.
+- The texts reach the disk under the right names, or the failure is reported, and `--out` refuses the
+  folders that it should. The folder appears whole or not at all and replaces no file, even with
+  simulated crashes, disk faults and two runs at once.
 
-**Checked at run time:** indexes and arithmetic that aren't proved safe, and that the program reads
-only the two files and writes only the folder that it's given.
+The tests compare the files and the whole report with a slow model, on generated calendars of 5 rooms
+and up to 12 events or series. Scripts convert 100 series of 2,000 dates, and 201,600 events in 300
+rooms, which takes about a second and 180 MB.
+
+**The proofs have limits.** They start from the rows as CSV sees them, so a line between stray quotes
+can still be lost. They say nothing about a run that panics or runs out of memory. They take the word
+of Stet's libraries for what CSV and dates are, what counts as a space, and which two names are the
+same. Indexes and arithmetic that aren't proved safe are checked as the program runs, and so is the
+rule that it reads only the two files and writes only the folder that it's given.

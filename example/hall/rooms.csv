@@ -1,0 +1,4 @@
+room,blocks
+Hall,East;West
+East,Hall
+West,Hall
